@@ -2,10 +2,13 @@
 import json { Json }
 import server/account
 import server/auth
-import server/http { Anyone, NoLimit, Request, Response }
+import server/db { Tx }
+import server/http { Anyone, NoLimit, Request, Response, SignedIn, Staff }
 import server/members
 import server/members_sql
+import server/password_reset
 import server/verbs { Verbs }
+import ./code_mail
 
 // The library knows a role by its number, and a volunteer's is 0.
 pub const archivist_role = 1
@@ -13,7 +16,18 @@ pub const archivist_role = 1
 const accounts = members_sql.Accounts { options: members.Options { names: :confirmed_emails } }
 
 pub fn add_routes(edit router: http.Router<Text>) {
-  router.with(members.slow, group => { group.write("POST /login", log_in) })
+  router.with(members.slow, group => {
+    group.write("POST /login", log_in)
+    group.write("POST /password", set_password)
+  })
+
+  router.write("POST /logout", log_out)
+  router.write("POST /forgot-password", forgot_password)
+  router.read("GET /people", list_people)
+  router.change("POST /people", invite)
+  router.change("POST /people/:id/disable", disable)
+  router.change("POST /people/:id/enable", enable)
+  router.background(() => code_mail.send_codes(accounts))
 }
 
 pub fn identify(request: http.SignInRequest) -> auth.SignIn<Text> {
@@ -50,4 +64,43 @@ fn log_in(_: Anyone<NoLimit>, request: Request, given: Credentials) -> Response 
   members.log_in(request, members.Login(given.email, given.password), accounts, (_, member) => {
     http.json(200, json.encode(Person.of(member)))
   })
+}
+
+fn log_out(caller: SignedIn<Text>, request: Request) -> Response {
+  members.log_out(request, caller, accounts)
+}
+
+data Address is Json { email: Text }
+
+// The reply is the same for any address, so it doesn't tell a stranger who volunteers here.
+fn forgot_password(_: Anyone<NoLimit>, request: Request, given: Address) -> Response {
+  password_reset.request_code(request, given.email, accounts)
+  http.empty(202)
+}
+
+data NewPassword is Json { code: Text, password: account.Password }
+
+// The code is from an invitation or from `forgot_password`.
+fn set_password(_: Anyone<NoLimit>, request: Request, given: NewPassword) -> Response {
+  password_reset.finish(request, given.code, given.password, accounts, (_, _) => http.empty(204))
+}
+
+data People is Json { items: List<Person> }
+
+fn list_people(_: Staff<Text>) -> People {
+  People { items: members_sql.list().items.map(member => Person.of(member)) }
+}
+
+// Inviting someone again before they've chosen a password replaces their code.
+fn invite(archivist: Staff<Text>, edit tx: Tx, given: Address) -> Response {
+  member = password_reset.invite(edit tx, given.email, members.as_staff(archivist), accounts)
+  http.json(201, json.encode(Person.of(member)))
+}
+
+fn disable(archivist: Staff<Text>, edit tx: Tx, id: Str) {
+  members.disable(edit tx, id, members.as_staff(archivist), accounts)
+}
+
+fn enable(archivist: Staff<Text>, edit tx: Tx, id: Str) {
+  members.enable(edit tx, id, members.as_staff(archivist), accounts)
 }

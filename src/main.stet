@@ -9,6 +9,7 @@ import server/http
 import server/session
 import server/session_sql
 import ./accounts
+import ./code_mail
 import ./database
 
 fn add_routes(edit router: http.Router<Text>) {
@@ -24,6 +25,7 @@ fn main() {
 
   // Check the settings first, since a migration can't be undone.
   http_config.validate(host)
+  code_mail.check_settings()
 
   var opened = db.open_from_settings(db.all_read_committed())
   opened.migrate<database.Migrations>()

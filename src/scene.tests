@@ -1,7 +1,9 @@
 // Helpers for the tests that run the real server beside an empty database.
 import json
 import server/db { Schema }
-import server/scenarios { Reply, anonymous }
+import server/scenarios {
+  Reply, TestClient, anonymous, as_user, becomes_true, checkpoint, last_as_reply,
+}
 import server/test_db
 import ./database
 import ./main
@@ -10,6 +12,8 @@ pub fn with_server(scene: fn()) {
   settings: [Str] = [
     "ARCHIVIST_EMAIL=archivist@example.org",
     "ARCHIVIST_PASSWORD=archivist's password",
+    "SMTP={scenarios.mail_relay_address("smtp")}",
+    "MAIL_FROM=log@example.org",
   ]
   test_db.run(main.main, database.Migrations.steps, settings: settings, scene)
 }
@@ -19,4 +23,34 @@ pub fn try_login(name: Str, password: Str) -> Reply {
     "/login",
     json.object().put("email", "{name}@example.org").put("password", password).finish(),
   )
+}
+
+pub fn signed_in(name: Str) -> TestClient {
+  as_user(name).with_login(try_login(name, "{name}'s password"))
+}
+
+pub fn address_of(name: Str) -> Text { json.object().put("email", "{name}@example.org").finish() }
+
+// Returns the code in the mail that `ask` causes to be sent to this person.
+pub fn mailed_code(name: Str, ask: fn()) -> Text {
+  since = checkpoint()
+  ask()
+  expect becomes_true(20s, () => not since.outgoing_calls("MAIL {name}@example.org").is_empty())
+  letter = last_as_reply(since.outgoing_calls("MAIL {name}@example.org")).body
+  rest = letter.cut_text("Code: ").1 else panic("the mail has no code")
+  copy rest.lines()[0]
+}
+
+pub fn choose_password(code: Str, password: Str) -> Reply {
+  anonymous().post("/password", json.object().put("code", code).put("password", password).finish())
+}
+
+// Invites someone, who accepts and signs in.
+pub fn volunteer(archivist: TestClient, name: Str) -> TestClient {
+  code = mailed_code(name, () => {
+    expect archivist.post("/people", address_of(name)).status() == 201
+  })
+
+  expect choose_password(code, "{name}'s password").status() == 204
+  signed_in(name)
 }
