@@ -17,5 +17,6 @@ pub Migrations is db.Schema {
     idempotency_sql.create_table,
     jobs_sql.create_calls_table,
     members_sql.create_reset_table,
+    db.step("create_series", "create table series (id bigserial primary key, title text not null)"),
   ]
 }

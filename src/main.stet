@@ -11,9 +11,11 @@ import server/session_sql
 import ./accounts
 import ./code_mail
 import ./database
+import ./series
 
 fn add_routes(edit router: http.Router<Text>) {
   accounts.add_routes(edit router)
+  series.add_routes(edit router)
   router.health("/healthz", () => true)
 }
 

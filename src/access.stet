@@ -1,0 +1,19 @@
+// The tables that a statement can reach. Everyone who has signed in may read all of them.
+import sql
+import server/http { Staff }
+import server/row_ids
+import server/tables
+
+pub type SeriesRows {}
+SeriesRows is tables.Shared { name = "series" }
+
+pub SeriesRows is row_ids.Table {
+  Key = Int
+  fn column() -> row_ids.Column { SeriesRows.whole().ids_in("id") }
+}
+
+pub fn series() -> sql.Rows<SeriesRows> { SeriesRows.rows().read_only() }
+
+pub fn series_to_edit(_archivist: Staff<Text>) -> sql.Writable<SeriesRows, sql.Everyone> {
+  SeriesRows.rows()
+}
