@@ -1,0 +1,106 @@
+// A series' boxes in shelf order, and every change that can be made to them. Nothing here knows
+// about requests or tables.
+import error
+
+pub const max_boxes = 1_000
+
+pub data User { id: Text, is_archivist: Bool }
+
+// `claimed` holds the claimant's id, so a box has room for only one.
+pub type Stage = unprocessed | claimed(Text) | in_review
+
+pub data Box { id: Int, label: Text, stage: Stage = :unprocessed }
+
+// A series as one user has opened it. Each method acts as that user.
+pub type Shelf { user: User, pub readonly boxes: List<Box> }
+  claim every method { @user == old @user }
+  // All that a volunteer can do to a box that isn't theirs is claim it, if it's unprocessed.
+  claim every method {
+    if not @user.is_archivist {
+      @boxes.size == (old @boxes).size
+        and every at, box in old @boxes { is_respected(box, @boxes[at], @user.id) }
+    }
+  }
+
+spec fn is_respected(before: Box, after: Box, volunteer: Text) -> Bool {
+  is_theirs = before.stage is :claimed(claimant) and claimant == volunteer
+  is_taken_up =
+    before.stage is :unprocessed and after.stage is :claimed(taker) and taker == volunteer
+  after.id == before.id
+    and after.label == before.label
+    and (is_theirs or is_taken_up or after.stage == before.stage)
+}
+
+pub fn Shelf.new(take user: User, take boxes: List<Box>) -> Shelf { Shelf { user, boxes } }
+
+// Puts an empty box in front of the box `before`, or else at the end.
+pub fn Shelf.add_box(edit self, id: Int, label: Str, before: Int?) {
+  @user.check_is_archivist()
+  at = place_for_box(@boxes, before)
+  if @boxes.any(box => box.label == label) {
+    fail error.conflict("This series already has a box with that label.", code: "label_taken")
+  }
+
+  if @boxes.size >= max_boxes {
+    fail error.conflict("A series can have at most {max_boxes} boxes.", code: "series_full")
+  }
+
+  @boxes.insert(at, Box { id, label })
+}
+
+pub fn Shelf.remove_box(edit self, id: Int) {
+  @user.check_is_archivist()
+  _ = @boxes.remove(find_box(@boxes, id))
+}
+
+// Claiming a box that's already one's own changes nothing.
+pub fn Shelf.claim_box(edit self, id: Int) {
+  // Not even the archivist takes a box straight from its claimant.
+  claim every at, box in old @boxes { box.stage is :unprocessed or @boxes.get(at) == box }
+  claim if succeeds {
+    any box in @boxes { box.id == id and box.is_claimed_by(@user) }
+  }
+
+  at = find_box(@boxes, id)
+  if @boxes[at].is_claimed_by(@user) { return }
+  if @boxes[at].stage is not :unprocessed {
+    fail error.conflict("Only an unprocessed box can be claimed.", code: "not_available")
+  }
+
+  @boxes[at].stage = :claimed(@user.id)
+}
+
+// Makes the box free for anyone to claim.
+pub fn Shelf.release_box(edit self, id: Int) { @hand_over(id, :unprocessed) }
+
+// Hands the box to the archivist for review, which ends the claim.
+pub fn Shelf.submit_box(edit self, id: Int) { @hand_over(id, :in_review) }
+
+fn Shelf.hand_over(edit self, id: Int, take stage: Stage) {
+  at = find_box(@boxes, id)
+  @user.check_may_edit(@boxes[at])
+  @boxes[at].stage = stage
+}
+
+fn Box.is_claimed_by(self, user: User) -> Bool {
+  @stage is :claimed(claimant) and claimant == user.id
+}
+
+fn User.check_is_archivist(self) {
+  if not @is_archivist {
+    fail error.forbidden("Only the archivist may do that.", code: "archivist_only")
+  }
+}
+
+fn User.check_may_edit(self, box: Box) {
+  if not (@is_archivist or box.is_claimed_by(self)) {
+    fail error.forbidden("Only the box's claimant or the archivist may do that.", code: "not_yours")
+  }
+}
+
+fn find_box(boxes: [Box], id: Int) -> Int { error.found(boxes.find_where(box => box.id == id)) }
+
+fn place_for_box(boxes: [Box], before: Int?) -> Int {
+  id = before else return boxes.size
+  error.check_field("before", boxes.find_where(box => box.id == id), "isn't a box in this series")
+}
