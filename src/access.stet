@@ -1,4 +1,5 @@
 // The tables that a statement can reach. Everyone who has signed in may read all of them.
+// Boxes are read-only here, since they change only through shelving.stet.
 import sql
 import server/http { Staff }
 import server/row_ids
@@ -17,3 +18,13 @@ pub fn series() -> sql.Rows<SeriesRows> { SeriesRows.rows().read_only() }
 pub fn series_to_edit(_archivist: Staff<Text>) -> sql.Writable<SeriesRows, sql.Everyone> {
   SeriesRows.rows()
 }
+
+pub type BoxRows {}
+BoxRows is tables.Shared { name = "box" }
+
+pub BoxRows is row_ids.Table {
+  Key = Int
+  fn column() -> row_ids.Column { BoxRows.whole().ids_in("id") }
+}
+
+pub fn boxes() -> sql.Rows<BoxRows> { BoxRows.rows().read_only() }

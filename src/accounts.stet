@@ -3,12 +3,13 @@ import json { Json }
 import server/account
 import server/auth
 import server/db { Tx }
-import server/http { Anyone, NoLimit, Request, Response, SignedIn, Staff }
+import server/http { Anyone, MaybeStaff, NoLimit, Request, Response, SignedIn, Staff }
 import server/members
 import server/members_sql
 import server/password_reset
 import server/verbs { Verbs }
 import ./code_mail
+import ./shelf { User }
 
 // The library knows a role by its number, and a volunteer's is 0.
 pub const archivist_role = 1
@@ -32,6 +33,10 @@ pub fn add_routes(edit router: http.Router<Text>) {
 
 pub fn identify(request: http.SignInRequest) -> auth.SignIn<Text> {
   members_sql.identify_caller(request, accounts)
+}
+
+pub fn user_of(signed_in: MaybeStaff<Text>) -> User {
+  User { id: signed_in.caller.id, is_archivist: signed_in.staff is not none }
 }
 
 // Each address is added only once, so a restart doesn't undo a change of password.

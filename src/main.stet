@@ -9,6 +9,7 @@ import server/http
 import server/session
 import server/session_sql
 import ./accounts
+import ./boxes
 import ./code_mail
 import ./database
 import ./series
@@ -16,6 +17,7 @@ import ./series
 fn add_routes(edit router: http.Router<Text>) {
   accounts.add_routes(edit router)
   series.add_routes(edit router)
+  boxes.add_routes(edit router)
   router.health("/healthz", () => true)
 }
 
@@ -29,6 +31,7 @@ fn main() {
   http_config.validate(host)
   code_mail.check_settings()
 
+  // Read committed is enough, since each change takes its series' lock (see shelving.stet).
   var opened = db.open_from_settings(db.all_read_committed())
   opened.migrate<database.Migrations>()
   with Db = opened { accounts.add_archivist() }

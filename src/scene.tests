@@ -54,3 +54,13 @@ pub fn volunteer(archivist: TestClient, name: Str) -> TestClient {
   expect choose_password(code, "{name}'s password").status() == 204
   signed_in(name)
 }
+
+// Adds a series whose boxes are labeled 1, 2 and so on. In a scene's first series, those are their
+// ids too.
+pub fn add_series(archivist: TestClient, boxes: Int) {
+  id = archivist.post("/series", `{"title":"Mill papers"}`).int_at("id")
+  for label in 1..=boxes {
+    body = json.object().put("label", "{label}").finish()
+    expect archivist.post("/series/{id}/boxes", body).status() == 201
+  }
+}

@@ -1,4 +1,5 @@
 // The routes for series. A series is a run of boxes whose folders share one sequence of numbers.
+import error
 import json { Json }
 import sql { Row }
 import unicode
@@ -16,6 +17,8 @@ pub fn add_routes(edit router: http.Router<Text>) {
 }
 
 data Series is Json, Row { id: Id<SeriesRows>, title: Text }
+
+pub fn check_exists(edit tx: Tx, id: Int) { _ = error.found(tx.find<Series>(access.series(), id)) }
 
 fn list_series(_: SignedIn<Text>, paging: owned.Wanted<100>) -> Page<Series> {
   db.page<Series>(access.series(), "id", paging.page())

@@ -1,0 +1,80 @@
+// The routes for boxes. The Shelf decides who may do what to one.
+import error
+import json { Json }
+import sql { Row }
+import unicode
+import server/db { Tx }
+import server/http { Created, MaybeStaff, SignedIn }
+import server/row_ids { Id }
+import server/verbs { Verbs }
+import ./access { BoxRows }
+import ./accounts { user_of }
+import ./series
+import ./shelving { Status, change_around_box }
+
+pub fn add_routes(edit router: http.Router<Text>) {
+  router.query("GET /series/:id/boxes", list_boxes)
+  router.change("POST /series/:id/boxes", add_box)
+  router.query("GET /boxes/:id", show_box)
+  router.change("DELETE /boxes/:id", remove_box)
+  router.change("POST /boxes/:id/claim", claim_box)
+  router.change("POST /boxes/:id/release", release_box)
+  router.change("POST /boxes/:id/submit", submit_box)
+}
+
+data BoxView is Row {
+  id: Id<BoxRows>,
+  series_id: Int,
+  label: Text,
+  status: Status,
+  claimant: Text?,
+}
+
+BoxView is Json { writes_null = true }
+
+data BoxList is Json { items: List<BoxView> }
+
+fn list_boxes(_: SignedIn<Text>, edit tx: Tx, id: Int) -> BoxList {
+  series.check_exists(edit tx, id)
+  BoxList {
+    items: tx.all<BoxView>(
+      "select * from {access.boxes()} where series_id = {id} order by position"
+    ),
+  }
+}
+
+fn show_box(_: SignedIn<Text>, edit tx: Tx, id: Int) -> BoxView { view(edit tx, id) }
+
+fn view(edit tx: Tx, id: Int) -> BoxView { error.found(tx.find<BoxView>(access.boxes(), id)) }
+
+type Label = Text where it.char_count() <= 40, not unicode.trim(it).is_empty(), "can't be blank"
+data NewBox is Json { label: Label, before: Int? }
+
+fn add_box(caller: MaybeStaff<Text>, edit tx: Tx, id: Int, new: NewBox) -> Created<BoxView> {
+  series.check_exists(edit tx, id)
+  box_id = shelving.new_box_id(edit tx)
+  shelving.change_shelf(edit tx, id, user_of(caller), shelf => {
+    shelf.add_box(box_id, unicode.trim(new.label), new.before)
+  })
+
+  Created(view(edit tx, box_id))
+}
+
+fn remove_box(caller: MaybeStaff<Text>, edit tx: Tx, id: Int) {
+  change_around_box(edit tx, id, user_of(caller), shelf => shelf.remove_box(id))
+}
+
+fn claim_box(caller: MaybeStaff<Text>, edit tx: Tx, id: Int) -> BoxView {
+  change_around_box(edit tx, id, user_of(caller), shelf => shelf.claim_box(id))
+  view(edit tx, id)
+}
+
+fn release_box(caller: MaybeStaff<Text>, edit tx: Tx, id: Int) -> BoxView {
+  change_around_box(edit tx, id, user_of(caller), shelf => shelf.release_box(id))
+  view(edit tx, id)
+}
+
+fn submit_box(caller: MaybeStaff<Text>, edit tx: Tx, id: Int) -> BoxView {
+  change_around_box(edit tx, id, user_of(caller), shelf => shelf.submit_box(id))
+  view(edit tx, id)
+}

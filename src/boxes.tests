@@ -1,0 +1,54 @@
+import tasks
+import server/scenarios
+import ./scene { add_series, signed_in, volunteer, with_server }
+
+with scenarios
+
+test "the archivist shelves and removes boxes" {
+  with_server(() => {
+    archivist = signed_in("archivist")
+    ann = volunteer(archivist, "ann")
+    add_series(archivist, boxes: 2)
+    expect archivist.post("/series/1/boxes", `{"label":"1a","before":2}`).int_at("id") == 3
+    expect archivist.post("/series/1/boxes", `{"label":" 1a "}`).status() == 409
+    expect archivist.post("/series/2/boxes", `{"label":"1"}`).status() == 404
+    expect ann.post("/series/1/boxes", `{"label":"9"}`).status() == 403
+    expect ann.delete("/boxes/1").status() == 403
+    expect archivist.delete("/boxes/1").status() == 204
+    expect ann.get("/boxes/1").status() == 404
+
+    listed = ann.get("/series/1/boxes")
+    expect listed.int_at("items.size") == 2
+    expect listed.text_at("items.0.label") == "1a" and listed.text_at("items.1.label") == "2"
+  })
+}
+
+test "a box is claimed, released and handed in" {
+  with_server(() => {
+    archivist = signed_in("archivist")
+    (ann, bo) = (volunteer(archivist, "ann"), volunteer(archivist, "bo"))
+    add_series(archivist, boxes: 1)
+    ann_id = archivist.get("/people").text_at("items.1.id")
+    expect ann.post("/boxes/1/claim", "").text_at("claimant") == ann_id
+    expect bo.post("/boxes/1/claim", "").status() == 409
+    expect bo.post("/boxes/1/release", "").status() == 403
+
+    expect archivist.post("/boxes/1/release", "").text_at("status") == "unprocessed"
+    expect bo.post("/boxes/1/claim", "").text_at("status") == "claimed"
+    expect bo.post("/boxes/1/submit", "").text_at("status") == "in_review"
+    expect ann.get("/boxes/1").json_at("claimant") == "null"
+  })
+}
+
+test "when three volunteers claim a box at once, exactly one gets it" {
+  set_time_limit(120s)
+  with_server(() => {
+    archivist = signed_in("archivist")
+    volunteers = ["ann", "bo", "cy"].map(name => volunteer(archivist, name))
+    add_series(archivist, boxes: 1)
+    replies =
+      simulate(only: [], () => tasks.map_index(3, i => volunteers[i].post("/boxes/1/claim", "")))
+    expect replies.map(reply => reply.status()).sorted() == [200, 409, 409]
+    expect replies.any(reply => reply.body == archivist.get("/boxes/1").body)
+  })
+}
