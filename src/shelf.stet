@@ -1,18 +1,24 @@
-// A series' boxes in shelf order, and every change that can be made to them. Nothing here knows
-// about requests or tables.
+// A series' boxes and folders in shelf order, and every change that can be made to them. Nothing
+// here knows about requests or tables.
+part shelf_numbering
+
 import error
+import ./numbers { Number }
 
 pub const max_boxes = 1_000
+pub const max_folders = 10_000
 
 pub data User { id: Text, is_archivist: Bool }
 
 // `claimed` holds the claimant's id, so a box has room for only one.
 pub type Stage = unprocessed | claimed(Text) | in_review
 
-pub data Box { id: Int, label: Text, stage: Stage = :unprocessed }
+pub data Folder { id: Int, number: Number }
+pub data Box { id: Int, label: Text, stage: Stage = :unprocessed, folders: List<Folder> = [] }
 
 // A series as one user has opened it. Each method acts as that user.
 pub type Shelf { user: User, pub readonly boxes: List<Box> }
+  claim is_in_order(@boxes)
   claim every method { @user == old @user }
   // All that a volunteer can do to a box that isn't theirs is claim it, if it's unprocessed.
   claim every method {
@@ -29,9 +35,14 @@ spec fn is_respected(before: Box, after: Box, volunteer: Text) -> Bool {
   after.id == before.id
     and after.label == before.label
     and (is_theirs or is_taken_up or after.stage == before.stage)
+    and (is_theirs or has_same_folders(before.folders, after.folders))
 }
 
-pub fn Shelf.new(take user: User, take boxes: List<Box>) -> Shelf { Shelf { user, boxes } }
+// Fails with 500 if the numbers are out of order.
+pub fn Shelf.new(take user: User, take boxes: List<Box>) -> Shelf {
+  check_order(boxes)
+  Shelf { user, boxes }
+}
 
 // Puts an empty box in front of the box `before`, or else at the end.
 pub fn Shelf.add_box(edit self, id: Int, label: Str, before: Int?) {
@@ -50,7 +61,12 @@ pub fn Shelf.add_box(edit self, id: Int, label: Str, before: Int?) {
 
 pub fn Shelf.remove_box(edit self, id: Int) {
   @user.check_is_archivist()
-  _ = @boxes.remove(find_box(@boxes, id))
+  at = find_box(@boxes, id)
+  if not @boxes[at].folders.is_empty() {
+    fail error.conflict("Only an empty box can be removed.", code: "not_empty")
+  }
+
+  _ = @boxes.remove(at)
 }
 
 // Claiming a box that's already one's own changes nothing.
@@ -82,6 +98,38 @@ fn Shelf.hand_over(edit self, id: Int, take stage: Stage) {
   @boxes[at].stage = stage
 }
 
+// Puts a new folder in front of the folder `before`, or else at the end of the box.
+pub fn Shelf.add_folder(edit self, id: Int, box_id: Int, before: Int?) {
+  at = find_box(@boxes, box_id)
+  @user.check_may_edit(@boxes[at])
+  place = place_for_folder(@boxes[at], before)
+  if @boxes.sum(box => box.folders.size) >= max_folders {
+    fail error.conflict("A series can have at most {max_folders} folders.", code: "series_full")
+  }
+
+  @boxes[at].folders.insert(place, Folder { id, number: numbers.start() })
+  renumber(edit @boxes)
+}
+
+pub fn Shelf.remove_folder(edit self, id: Int) {
+  (at, place) = find_folder(@boxes, id)
+  @user.check_may_edit(@boxes[at])
+  _ = @boxes[at].folders.remove(place)
+  renumber(edit @boxes)
+}
+
+// Fails unless the user may change this folder's title, dates and notes, which are kept elsewhere.
+pub fn Shelf.check_may_describe(self, id: Int) {
+  claim if succeeds and not @user.is_archivist {
+    any box in @boxes {
+      box.stage == :claimed(@user.id) and box.folders.any(folder => folder.id == id)
+    }
+  }
+
+  (at, _) = find_folder(@boxes, id)
+  @user.check_may_edit(@boxes[at])
+}
+
 fn Box.is_claimed_by(self, user: User) -> Bool {
   @stage is :claimed(claimant) and claimant == user.id
 }
@@ -103,4 +151,22 @@ fn find_box(boxes: [Box], id: Int) -> Int { error.found(boxes.find_where(box => 
 fn place_for_box(boxes: [Box], before: Int?) -> Int {
   id = before else return boxes.size
   error.check_field("before", boxes.find_where(box => box.id == id), "isn't a box in this series")
+}
+
+// Returns the place of the folder's box on the shelf, and the folder's place in that box.
+fn find_folder(boxes: [Box], id: Int) -> (Int, Int) {
+  for at, box in boxes {
+    if box.folders.find_where(folder => folder.id == id) is some(place) { return (at, place) }
+  }
+
+  fail error.not_found()
+}
+
+fn place_for_folder(box: Box, before: Int?) -> Int {
+  id = before else return box.folders.size
+  error.check_field(
+    "before",
+    box.folders.find_where(folder => folder.id == id),
+    "isn't a folder in that box",
+  )
 }
