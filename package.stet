@@ -5,4 +5,5 @@ limits src/main.stet
   may listen on ($HOST or 127.0.0.1):($PORT or 8080)
   may connect to $DATABASE_URL, $SMTP
   only src/access may use server/tables
+  only src/shelving may use src/access.descriptions_to_edit
   only src/shelving may use db.unchecked  // to load and save a whole series

@@ -45,6 +45,8 @@ fn list_boxes(_: SignedIn<Text>, edit tx: Tx, id: Int) -> BoxList {
 
 fn show_box(_: SignedIn<Text>, edit tx: Tx, id: Int) -> BoxView { view(edit tx, id) }
 
+pub fn check_exists(edit tx: Tx, id: Int) { _ = view(edit tx, id) }
+
 fn view(edit tx: Tx, id: Int) -> BoxView { error.found(tx.find<BoxView>(access.boxes(), id)) }
 
 type Label = Text where it.char_count() <= 40, not unicode.trim(it).is_empty(), "can't be blank"

@@ -36,5 +36,27 @@ pub Migrations is db.Schema {
           check ((status = 'claimed') = (claimant is not null)))
         """,
     ),
+    // "C" sorts a suffix by its bytes, as numbers.stet does. Other collations skip a hyphen.
+    db.step(
+      "create_folder",
+      """
+        create table folder (
+          id bigserial primary key,
+          series_id bigint not null,
+          box_id bigint not null,
+          whole bigint not null,
+          suffix text collate "C" not null,
+          foreign key (series_id, box_id) references box (series_id, id),
+          constraint number_used_once unique (series_id, whole, suffix) deferrable initially deferred);
+        create index folder_by_box on folder (box_id);
+        create table description (
+          folder_id bigint primary key references folder on delete cascade,
+          title text not null,
+          date_from text,
+          date_to text,
+          notes text not null,
+          check ((date_from is null) = (date_to is null)))
+        """,
+    ),
   ]
 }

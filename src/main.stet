@@ -12,12 +12,14 @@ import ./accounts
 import ./boxes
 import ./code_mail
 import ./database
+import ./folders
 import ./series
 
 fn add_routes(edit router: http.Router<Text>) {
   accounts.add_routes(edit router)
   series.add_routes(edit router)
   boxes.add_routes(edit router)
+  folders.add_routes(edit router)
   router.health("/healthz", () => true)
 }
 

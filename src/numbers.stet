@@ -1,4 +1,5 @@
 // Folder numbers, such as 47 and 47a.
+import sql
 
 // A suffix is letters and hyphens, and sorts by its bytes. The hyphen is there because no letters
 // sort between 47 and 47a, and 47-a does. It never comes last, so there's always room below.
@@ -10,6 +11,7 @@ fn is_suffix(marks: [u8]) -> Bool {
 
 pub data Number { whole: Int, suffix: Suffix = "" } where whole >= 0
 Number is Ordered
+pub Number is sql.Row
 
 pub Number is Shown {
   fn text(self) -> Text { "{@whole}{@suffix}" }

@@ -64,3 +64,21 @@ pub fn add_series(archivist: TestClient, boxes: Int) {
     expect archivist.post("/series/{id}/boxes", body).status() == 201
   }
 }
+
+pub fn add_folders(client: TestClient, box_id: Int, titles: [Str]) {
+  for title in titles {
+    expect client.post("/boxes/{box_id}/folders", json.object().put("title", title).finish())
+        .status()
+      == 201
+  }
+}
+
+// As in "1 Deeds, 2 Wills".
+pub fn folder_list(client: TestClient, box_id: Int) -> Text {
+  reply = client.get("/boxes/{box_id}/folders")
+  List
+    .filled_by(reply.int_at("items.size"), at => {
+      "{reply.text_at("items.{at}.number")} {reply.text_at("items.{at}.title")}"
+    })
+    .join(", ")
+}

@@ -1,12 +1,16 @@
-// Keeps each series' Shelf in the database. Every change to a box comes through `change_shelf`,
-// which holds the series' lock until the transaction ends, so changes to one series take turns.
+// Keeps each series' Shelf in the database. Every change to a box or a folder comes through
+// `change_shelf`, which holds the series' lock until the transaction ends, so they take turns.
+//
+// A folder's description has a table of its own, so that a renumbering doesn't load all the text.
 import error
 import json { Json }
 import sql { Row }
 import server/db { Tx }
 import server/db_group
 import ./access
-import ./shelf { Box, Shelf, Stage, User }
+import ./descriptions { Description }
+import ./numbers { Number }
+import ./shelf { Box, Folder, Shelf, Stage, User }
 
 // A Stage without its claimant, as it's stored and sent.
 pub type Status = unprocessed | claimed | in_review
@@ -14,11 +18,13 @@ pub Status is Json
 pub Status is Row
 
 data BoxRow is Row { position: Int, label: Text, status: Status, claimant: Text? }
+data FolderRow is Row { box_id: Int, number: Number }
 
-data Rows { boxes: Map<Int, BoxRow> = Map() }
+data Rows { boxes: Map<Int, BoxRow> = Map(), folders: Map<Int, FolderRow> = Map() }
 
 fn Rows.tables(edit self, edit tables: db_group.Tables) {
   tables.rows("box (series_id, id)", edit @boxes)
+  tables.rows("folder (series_id, id)", edit @folders)
 }
 
 // Saves only the rows that differ afterward. If `change` fails, nothing is saved.
@@ -57,15 +63,71 @@ pub fn change_around_box(
 
 pub fn new_box_id(edit tx: Tx) -> Int { db_group.next_id(edit tx, "box (id)") }
 
+// Like `change_around_box`, for the series that has this folder.
+pub fn change_around_folder(
+  edit tx: Tx,
+  folder_id: Int,
+  user: User,
+  change: pure fn(edit Shelf) fails error.Error,
+) {
+  series_id =
+    error.found(tx.one<Int>("select series_id from {access.folders()} where id = {folder_id}"))
+  change_shelf(edit tx, series_id, user, change)
+}
+
+// Returns the new folder's id.
+pub fn add_folder(
+  edit tx: Tx,
+  box_id: Int,
+  user: User,
+  before: Int?,
+  description: Description,
+) -> Int {
+  id = db_group.next_id(edit tx, "folder (id)")
+  change_around_box(edit tx, box_id, user, shelf => shelf.add_folder(id, box_id, before))
+  save_description(edit tx, id, description)
+  id
+}
+
+// This takes the series' lock too, so the box can't change hands between the check and the save.
+pub fn describe_folder(edit tx: Tx, id: Int, user: User, description: Description) {
+  change_around_folder(edit tx, id, user, shelf => shelf.check_may_describe(id))
+  save_description(edit tx, id, description)
+}
+
+fn save_description(edit tx: Tx, folder_id: Int, description: Description) {
+  Description { title, dates, notes } = description
+  tx.execute("""
+    insert into {access.descriptions_to_edit()} (folder_id, title, date_from, date_to, notes)
+    values ({folder_id}, {title}, {dates?.from}, {dates?.to}, {notes})
+    on conflict (folder_id) do update set title = excluded.title,
+      date_from = excluded.date_from, date_to = excluded.date_to, notes = excluded.notes
+    """)
+}
+
+// A box's folders are in the order of their numbers.
 fn Rows.to_boxes(self) -> List<Box> {
+  var contents = Map<Int, List<Folder>>()
+  for id, row in @folders {
+    contents.get_or_insert(row.box_id, []).push(Folder { id, number: row.number })
+  }
+
   @boxes.entry_list().sorted_by(entry => entry.value.position).map(entry => {
-    Box { id: entry.key, label: entry.value.label, stage: entry.value.stage() }
+    var folders = contents.swap_remove(entry.key) else []
+    folders.sort_with((a, b) => a.number < b.number)
+    Box { id: entry.key, label: entry.value.label, stage: entry.value.stage(), folders }
   })
 }
 
 fn Rows.of(boxes: [Box]) -> Rows {
   var rows = Rows {}
-  for position, box in boxes { rows.boxes[box.id] = BoxRow.of(box, position) }
+  for position, box in boxes {
+    rows.boxes[box.id] = BoxRow.of(box, position)
+    for folder in box.folders {
+      rows.folders[folder.id] = FolderRow { box_id: box.id, number: folder.number }
+    }
+  }
+
   rows
 }
 

@@ -1,0 +1,104 @@
+// The routes for folders.
+import error
+import format { Flat }
+import json { Json }
+import sql { Row }
+import server/db { Page, Tx }
+import server/http { Created, MaybeStaff, SignedIn }
+import server/owned
+import server/row_ids { Id }
+import server/verbs { Verbs }
+import ./access { FolderRows }
+import ./accounts { user_of }
+import ./boxes
+import ./descriptions { DateRange, Description }
+import ./numbers { Number }
+import ./shelving
+
+pub fn add_routes(edit router: http.Router<Text>) {
+  router.query("GET /boxes/:id/folders", list_folders)
+  router.change("POST /boxes/:id/folders", add_folder)
+  router.change("PUT /folders/:id", describe_folder)
+  router.change("DELETE /folders/:id", remove_folder)
+}
+
+// A folder's row, joined to its description's.
+data Listing is Row {
+  id: Id<FolderRows>,
+  box_id: Int,
+  number: Number,
+  title: Text,
+  date_from: Text?,
+  date_to: Text?,
+  notes: Text,
+}
+
+fn listings() -> sql.Rows<Listing> {
+  """
+    select id, box_id, whole, suffix, title, date_from, date_to, notes
+    from {access.folders()} join {access.descriptions()} on folder_id = id
+    """
+}
+
+data FolderView {
+  id: Id<FolderRows>,
+  box_id: Int,
+  number: Text,
+  title: Text,
+  dates: DateRange?,
+  notes: Text,
+}
+
+FolderView is Json { writes_null = true }
+FolderView is row_ids.Searchable { skip dates }
+
+fn Listing.view(self) -> FolderView {
+  dates: DateRange? = if @date_from is some(from) and @date_to is some(to) {
+    DateRange { from, to }
+  } else {
+    none
+  }
+
+  FolderView { id: @id, box_id: @box_id, number: "{@number}", title: @title, dates, notes: @notes }
+}
+
+fn view(edit tx: Tx, id: Int) -> FolderView {
+  error.found(tx.one<Listing>("select * from {listings()} listing where id = {id}")).view()
+}
+
+fn list_folders(
+  _: SignedIn<Text>,
+  edit tx: Tx,
+  id: Int,
+  paging: owned.Wanted<500>,
+) -> Page<FolderView> {
+  boxes.check_exists(edit tx, id)
+  page = tx.page<Listing>(listings().where("box_id = {id}"), "whole, suffix", paging.page())
+  Page { items: page.items.map(listing => listing.view()), next: page.next }
+}
+
+data NewFolder is Json { description: Flat<Description>, before: Int? }
+
+fn add_folder(
+  caller: MaybeStaff<Text>,
+  edit tx: Tx,
+  id: Int,
+  new: NewFolder,
+) -> Created<FolderView> {
+  folder_id = shelving.add_folder(edit tx, id, user_of(caller), new.before, new.description.value)
+  Created(view(edit tx, folder_id))
+}
+
+fn describe_folder(
+  caller: MaybeStaff<Text>,
+  edit tx: Tx,
+  id: Int,
+  description: Description,
+) -> FolderView {
+  shelving.describe_folder(edit tx, id, user_of(caller), description)
+  view(edit tx, id)
+}
+
+fn remove_folder(caller: MaybeStaff<Text>, edit tx: Tx, id: Int) {
+  shelving.change_around_folder(edit tx, id, user_of(caller), shelf => shelf.remove_folder(id))
+}
