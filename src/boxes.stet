@@ -20,6 +20,7 @@ pub fn add_routes(edit router: http.Router<Text>) {
   router.change("POST /boxes/:id/claim", claim_box)
   router.change("POST /boxes/:id/release", release_box)
   router.change("POST /boxes/:id/submit", submit_box)
+  router.change("POST /boxes/:id/publish", publish_box)
 }
 
 data BoxView is Row {
@@ -78,5 +79,10 @@ fn release_box(caller: MaybeStaff<Text>, edit tx: Tx, id: Int) -> BoxView {
 
 fn submit_box(caller: MaybeStaff<Text>, edit tx: Tx, id: Int) -> BoxView {
   change_around_box(edit tx, id, user_of(caller), shelf => shelf.submit_box(id))
+  view(edit tx, id)
+}
+
+fn publish_box(caller: MaybeStaff<Text>, edit tx: Tx, id: Int) -> BoxView {
+  change_around_box(edit tx, id, user_of(caller), shelf => shelf.publish_box(id))
   view(edit tx, id)
 }

@@ -93,3 +93,24 @@ test "volunteers who type at the same time get numbers that run on" {
     expect [1, 2, 3].map(id => folder_list(archivist, id)) == ["1 A, 2 B", "3 A, 4 B", "5 A, 6 B"]
   })
 }
+
+test "a published box keeps its numbers, and only the archivist adds to it or corrects it" {
+  with_server(() => {
+    archivist = signed_in("archivist")
+    ann = volunteer(archivist, "ann")
+    add_series(archivist, boxes: 2)
+    for id in [1, 2] { _ = ann.post("/boxes/{id}/claim", "") }
+    add_folders(ann, 1, ["Deeds"])
+    add_folders(ann, 2, ["Maps", "Wills"])
+    expect ann.post("/boxes/2/publish", "").status() == 403
+    expect archivist.post("/boxes/2/publish", "").text_at("status") == "published"
+
+    add_folders(ann, 1, ["Leases"])
+    expect archivist.post("/boxes/2/folders", `{"title":"Plans","before":3}`).status() == 201
+    expect archivist.put("/folders/2", `{"title":"Tithe maps"}`).status() == 200
+    expect archivist.delete("/folders/2").status() == 409
+    expect ann.put("/folders/2", `{"title":"Mine"}`).status() == 403
+    expect folder_list(ann, 1) == "1 Deeds, 1a Leases"
+    expect folder_list(ann, 2) == "2 Tithe maps, 2a Plans, 3 Wills"
+  })
+}

@@ -51,6 +51,14 @@ pub fn Number.next_suffixed(self, limit: Number?) -> Number {
   Number { whole: @whole, suffix }
 }
 
+// Returns the highest whole number below this one, which is 47 for both 48 and 47a.
+pub fn Number.whole_below(self) -> Number {
+  proved require start() < self
+  claim result < self
+
+  Number { whole: if @suffix == "" { @whole - 1 } else { @whole } }
+}
+
 pub fn is_below(number: Number, limit: Number?) -> Bool {
   if limit is some(high) { number < high } else { true }
 }

@@ -11,7 +11,7 @@ pub const max_folders = 10_000
 pub data User { id: Text, is_archivist: Bool }
 
 // `claimed` holds the claimant's id, so a box has room for only one.
-pub type Stage = unprocessed | claimed(Text) | in_review
+pub type Stage = unprocessed | claimed(Text) | in_review | published
 
 pub data Folder { id: Int, number: Number }
 pub data Box { id: Int, label: Text, stage: Stage = :unprocessed, folders: List<Folder> = [] }
@@ -20,6 +20,12 @@ pub data Box { id: Int, label: Text, stage: Stage = :unprocessed, folders: List<
 pub type Shelf { user: User, pub readonly boxes: List<Box> }
   claim is_in_order(@boxes)
   claim every method { @user == old @user }
+  // A cited number always leads to the same folder in the same box.
+  claim every method {
+    every box in old @boxes {
+      if box.stage is :published { @boxes.any(later => is_still_citable(box, later)) }
+    }
+  }
   // All that a volunteer can do to a box that isn't theirs is claim it, if it's unprocessed.
   claim every method {
     if not @user.is_archivist {
@@ -27,6 +33,13 @@ pub type Shelf { user: User, pub readonly boxes: List<Box> }
         and every at, box in old @boxes { is_respected(box, @boxes[at], @user.id) }
     }
   }
+
+spec fn is_still_citable(before: Box, after: Box) -> Bool {
+  after.id == before.id
+    and after.label == before.label
+    and after.stage is :published
+    and every folder in before.folders { after.folders.has(folder) }
+}
 
 spec fn is_respected(before: Box, after: Box, volunteer: Text) -> Bool {
   is_theirs = before.stage is :claimed(claimant) and claimant == volunteer
@@ -62,6 +75,7 @@ pub fn Shelf.add_box(edit self, id: Int, label: Str, before: Int?) {
 pub fn Shelf.remove_box(edit self, id: Int) {
   @user.check_is_archivist()
   at = find_box(@boxes, id)
+  @boxes[at].check_not_published()
   if not @boxes[at].folders.is_empty() {
     fail error.conflict("Only an empty box can be removed.", code: "not_empty")
   }
@@ -95,11 +109,32 @@ pub fn Shelf.submit_box(edit self, id: Int) { @hand_over(id, :in_review) }
 fn Shelf.hand_over(edit self, id: Int, take stage: Stage) {
   at = find_box(@boxes, id)
   @user.check_may_edit(@boxes[at])
+  @boxes[at].check_not_published()
   @boxes[at].stage = stage
+}
+
+// Freezes the box's numbers as they stand, and ends any claim. It can't be undone.
+pub fn Shelf.publish_box(edit self, id: Int) {
+  claim every at, box in old @boxes { @boxes.get(at)?.folders == box.folders }
+  claim if succeeds {
+    @user.is_archivist and @boxes.any(box => box.id == id and box.stage is :published)
+  }
+
+  @user.check_is_archivist()
+  at = find_box(@boxes, id)
+  if @boxes[at].folders.is_empty() {
+    fail error.conflict("A box can't be published until it has a folder.", code: "empty")
+  }
+
+  @boxes[at].stage = :published
 }
 
 // Puts a new folder in front of the folder `before`, or else at the end of the box.
 pub fn Shelf.add_folder(edit self, id: Int, box_id: Int, before: Int?) {
+  claim if succeeds {
+    @boxes.any(box => box.id == box_id and has_received(box, id))
+  }
+
   at = find_box(@boxes, box_id)
   @user.check_may_edit(@boxes[at])
   place = place_for_folder(@boxes[at], before)
@@ -107,13 +142,20 @@ pub fn Shelf.add_folder(edit self, id: Int, box_id: Int, before: Int?) {
     fail error.conflict("A series can have at most {max_folders} folders.", code: "series_full")
   }
 
-  @boxes[at].folders.insert(place, Folder { id, number: numbers.start() })
-  renumber(edit @boxes)
+  insert_folder(edit @boxes, at, place, id)
+}
+
+// The folder is in the box, and if that's published, its number has a suffix.
+spec fn has_received(box: Box, id: Int) -> Bool {
+  any folder in box.folders {
+    folder.id == id and (box.stage is not :published or folder.number.suffix != "")
+  }
 }
 
 pub fn Shelf.remove_folder(edit self, id: Int) {
   (at, place) = find_folder(@boxes, id)
   @user.check_may_edit(@boxes[at])
+  @boxes[at].check_not_published()
   _ = @boxes[at].folders.remove(place)
   renumber(edit @boxes)
 }
@@ -132,6 +174,12 @@ pub fn Shelf.check_may_describe(self, id: Int) {
 
 fn Box.is_claimed_by(self, user: User) -> Bool {
   @stage is :claimed(claimant) and claimant == user.id
+}
+
+fn Box.check_not_published(self) {
+  if @stage is :published {
+    fail error.conflict("That can't be done once a box is published.", code: "published")
+  }
 }
 
 fn User.check_is_archivist(self) {

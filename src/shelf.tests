@@ -102,3 +102,66 @@ test "a stored series that repeats a number isn't opened" {
 
   expect Shelf(archivist(), boxes) fails e and e.status == 500
 }
+
+// Its numbers are "1 2 | 3 4 | 5 6", and each folder's id is its box's and its place, as in 21.
+fn six_folders(published: [Int]) -> Shelf {
+  var shelf = with_boxes(3)
+  for id in 1..=3 { shelf.fill(id, [id * 10 + 1, id * 10 + 2]) }
+  for id in published { shelf.publish_box(id) }
+  shelf
+}
+
+test "a folder that's added to a published box takes a suffix, and nothing else moves" {
+  var shelf = six_folders(published: [1, 2])
+  shelf.add_folder(91, 1, 12)
+  shelf.add_folder(92, 1, 12)
+  shelf.add_folder(93, 1, 91)
+  shelf.add_folder(94, 1, 11)
+  expect shelf.numbering() == "0a 1 1-a 1a 1b 2 | 3 4 | 5 6"
+
+  shelf = six_folders(published: [1, 2])
+  shelf.add_folder(91, 2, 21)
+  shelf.add_folder(92, 1, none)
+  shelf.add_folder(93, 2, none)
+  expect shelf.numbering() == "1 2 2-a | 2a 3 4 4a | 5 6"
+}
+
+test "an unfinished box fits in below a published one" {
+  var shelf = six_folders(published: [2])
+  shelf.add_folder(91, 1, 11)
+  shelf.add_folder(92, 1, 11)
+  expect shelf.numbering() == "1 2 2a 2b | 3 4 | 5 6"
+  shelf.add_folder(93, 2, 21)
+  expect shelf.numbering() == "1 2 2a 2b | 2c 3 4 | 5 6"
+  for id in [11, 12, 91] { shelf.remove_folder(id) }
+  expect shelf.numbering() == "1 | 2c 3 4 | 5 6"
+}
+
+test "a late folder at the front of a box leaves the gap before it free" {
+  var shelf = six_folders(published: [3])
+  for id in [12, 21, 22] { shelf.remove_folder(id) }
+  shelf.add_folder(91, 3, 31)
+  shelf.fill(2, [21, 22, 23])
+  expect shelf.numbering() == "1 | 2 3 4 | 4a 5 6"
+}
+
+test "publishing takes the archivist and a folder, and is final" {
+  var unlisted = with_boxes(1)
+  expect unlisted.publish_box(1) fails e and e.code == "empty"
+
+  var shelf = six_folders(published: []).opened_by(volunteer("ann"))
+  shelf.claim_box(1)
+  expect shelf.publish_box(1) fails e and e.code == "archivist_only"
+
+  shelf = shelf.opened_by(archivist())
+  shelf.publish_box(1)
+  expect shelf.remove_folder(11) fails e and e.code == "published"
+  expect shelf.remove_box(1) fails e and e.code == "published"
+  expect shelf.release_box(1) fails e and e.code == "published"
+  expect shelf.submit_box(1) fails e and e.code == "published"
+
+  shelf = shelf.opened_by(volunteer("ann"))
+  expect shelf.claim_box(1) fails e and e.code == "not_available"
+  expect shelf.add_folder(91, 1, none) fails e and e.code == "not_yours"
+  expect shelf.check_may_describe(11) fails e and e.code == "not_yours"
+}

@@ -7,6 +7,26 @@ spec fn is_in_order(boxes: [Box]) -> Bool {
     and every a in 0..boxes.size, b in a + 1..boxes.size { precedes(boxes[a], boxes[b]) }
 }
 
+// The same, of the published boxes alone.
+spec fn is_frozen_in_order(boxes: [Box]) -> Bool {
+  (every box in boxes {
+    if box.stage is :published { rises(box.folders) }
+  })
+    and every a in 0..boxes.size, b in a + 1..boxes.size {
+      if boxes[a].stage is :published and boxes[b].stage is :published {
+        precedes(boxes[a], boxes[b])
+      }
+    }
+}
+
+spec fn is_below_frozen(number: Number, boxes: [Box], from: Int) -> Bool {
+  every at, box in boxes {
+    if at >= from and box.stage is :published {
+      every folder in box.folders { number < folder.number }
+    }
+  }
+}
+
 spec fn rises(folders: [Folder]) -> Bool {
   (every folder in folders { numbers.start() < folder.number })
     and every a in 0..folders.size, b in a + 1..folders.size {
@@ -58,18 +78,48 @@ fn check_order(boxes: [Box]) {
   }
 }
 
+// Gives new numbers to the folders of unpublished boxes, around those that are frozen.
 fn renumber(edit boxes: List<Box>) {
+  proved require is_frozen_in_order(boxes)
   claim is_in_order(boxes)
   claim boxes.size == (old boxes).size
   claim every at, box in old boxes { differs_only_in_numbers(box, boxes[at]) }
+  claim every at, box in old boxes {
+    if box.stage is :published { boxes[at] == box }
+  }
 
   var last = numbers.start()
   for at in 0..boxes.size {
     invariant is_in_order(boxes[..at]) and ends_by(boxes[..at], last) and numbers.start() <= last
+    invariant is_below_frozen(last, old boxes, at)
     invariant every other, box in old boxes { differs_only_in_numbers(box, boxes[other]) }
+    invariant every other, box in old boxes {
+      if box.stage is :published { boxes[other] == box }
+    }
 
-    last = run_on(edit boxes[at].folders, last, none)
+    if boxes[at].stage is not :published {
+      limit = first_frozen(boxes, at + 1)
+      last = run_on(edit boxes[at].folders, last, limit)
+    } else if boxes[at].folders.last() is some(folder) {
+      last = folder.number
+    }
   }
+}
+
+// Returns the first published number in the boxes from `from` on.
+fn first_frozen(boxes: [Box], from: Size) -> Number? {
+  proved require is_frozen_in_order(boxes)
+  claim every number: Number {
+    numbers.is_below(number, result) == is_below_frozen(number, boxes, from)
+  }
+
+  for at in from..boxes.size {
+    if boxes[at].stage is :published and boxes[at].folders.first() is some(folder) {
+      return folder.number
+    }
+  }
+
+  none
 }
 
 // Numbers the folders on from `after`, staying below `limit`. Returns the last number used.
@@ -90,4 +140,59 @@ fn run_on(edit folders: List<Folder>, after: Number, limit: Number?) -> Number {
   }
 
   last
+}
+
+fn insert_folder(edit boxes: List<Box>, at: Size, place: Size, id: Int) {
+  proved require is_in_order(boxes) and at < boxes.size and place <= boxes[at].folders.size
+  claim is_in_order(boxes) and boxes.size == (old boxes).size
+  claim boxes[at].id == (old boxes)[at].id and boxes[at].label == (old boxes)[at].label
+  claim boxes[at].stage == (old boxes)[at].stage and has_received(boxes[at], id)
+  claim every other, box in old boxes { other == at or differs_only_in_numbers(box, boxes[other]) }
+  claim every other, box in old boxes {
+    if box.stage is :published { is_still_citable(box, boxes[other]) }
+  }
+
+  // In an unpublished box any number will do until `renumber` replaces it.
+  number = if boxes[at].stage is :published {
+    late_number(boxes, at, place)
+  } else {
+    numbers.start()
+  }
+
+  boxes[at].folders.insert(place, Folder { id, number })
+  renumber(edit boxes)
+}
+
+// Returns the suffixed number for a folder that's inserted at this place in a published box.
+fn late_number(boxes: [Box], at: Size, place: Size) -> Number {
+  proved require is_in_order(boxes) and at < boxes.size and place <= boxes[at].folders.size
+  proved require boxes[at].stage is :published
+  claim result.suffix != "" and numbers.start() < result and is_below_frozen(result, boxes, at + 1)
+  claim every box in boxes[..at] {
+    every folder in box.folders { folder.number < result }
+  }
+
+  claim every other, folder in boxes[at].folders {
+    if other < place { folder.number < result } else { result < folder.number }
+  }
+
+  folders = boxes[at].folders
+  limit = folders.get(place)?.number else first_frozen(boxes, at + 1)
+  if place > 0 { return folders[place - 1].number.next_suffixed(limit) }
+
+  // In front of 48 it's 47a even if the box before ends at 40, so that box keeps its room to grow.
+  var after = last_number(boxes[..at])
+  if folders.first() is some(first) and after < first.number.whole_below() {
+    after = first.number.whole_below()
+  }
+
+  after.next_suffixed(limit)
+}
+
+fn last_number(boxes: [Box]) -> Number {
+  for box in reverse boxes {
+    if box.folders.last() is some(folder) { return folder.number }
+  }
+
+  numbers.start()
 }

@@ -13,7 +13,7 @@ import ./numbers { Number }
 import ./shelf { Box, Folder, Shelf, Stage, User }
 
 // A Stage without its claimant, as it's stored and sent.
-pub type Status = unprocessed | claimed | in_review
+pub type Status = unprocessed | claimed | in_review | published
 pub Status is Json
 pub Status is Row
 
@@ -136,6 +136,7 @@ fn BoxRow.stage(self) -> Stage {
     :unprocessed => :unprocessed
     :claimed => :claimed(@claimant else panic("a constraint gives each claimed box a claimant"))
     :in_review => :in_review
+    :published => :published
   }
 }
 
@@ -144,6 +145,7 @@ fn BoxRow.of(box: Box, position: Int) -> BoxRow {
     :unprocessed => :unprocessed
     :claimed(_) => :claimed
     :in_review => :in_review
+    :published => :published
   }
 
   claimant: Text? = if box.stage is :claimed(id) { id } else { none }
