@@ -17,6 +17,7 @@ pub fn add_routes(edit router: http.Router<Text>) {
   router.change("POST /series/:id/boxes", add_box)
   router.query("GET /boxes/:id", show_box)
   router.change("DELETE /boxes/:id", remove_box)
+  router.change("POST /boxes/:id/move", move_box)
   router.change("POST /boxes/:id/claim", claim_box)
   router.change("POST /boxes/:id/release", release_box)
   router.change("POST /boxes/:id/submit", submit_box)
@@ -65,6 +66,13 @@ fn add_box(caller: MaybeStaff<Text>, edit tx: Tx, id: Int, new: NewBox) -> Creat
 
 fn remove_box(caller: MaybeStaff<Text>, edit tx: Tx, id: Int) {
   change_around_box(edit tx, id, user_of(caller), shelf => shelf.remove_box(id))
+}
+
+data BoxMove is Json { before: Int? }
+
+fn move_box(caller: MaybeStaff<Text>, edit tx: Tx, id: Int, to: BoxMove) -> BoxView {
+  change_around_box(edit tx, id, user_of(caller), shelf => shelf.move_box(id, to.before))
+  view(edit tx, id)
 }
 
 fn claim_box(caller: MaybeStaff<Text>, edit tx: Tx, id: Int) -> BoxView {

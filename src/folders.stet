@@ -20,6 +20,7 @@ pub fn add_routes(edit router: http.Router<Text>) {
   router.change("POST /boxes/:id/folders", add_folder)
   router.change("PUT /folders/:id", describe_folder)
   router.change("DELETE /folders/:id", remove_folder)
+  router.change("POST /folders/:id/move", move_folder)
 }
 
 // A folder's row, joined to its description's.
@@ -101,4 +102,16 @@ fn describe_folder(
 
 fn remove_folder(caller: MaybeStaff<Text>, edit tx: Tx, id: Int) {
   shelving.change_around_folder(edit tx, id, user_of(caller), shelf => shelf.remove_folder(id))
+}
+
+data FolderMove is Json { box_id: Int, before: Int? }
+
+fn move_folder(caller: MaybeStaff<Text>, edit tx: Tx, id: Int, to: FolderMove) -> FolderView {
+  shelving.change_around_folder(
+    edit tx,
+    id,
+    user_of(caller),
+    shelf => shelf.move_folder(id, to.box_id, to.before),
+  )
+  view(edit tx, id)
 }

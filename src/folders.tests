@@ -114,3 +114,21 @@ test "a published box keeps its numbers, and only the archivist adds to it or co
     expect folder_list(ann, 2) == "2 Tithe maps, 2a Plans, 3 Wills"
   })
 }
+
+test "folders and boxes move within their series, and not out of it" {
+  with_server(() => {
+    archivist = signed_in("archivist")
+    add_series(archivist, boxes: 2)
+    add_series(archivist, boxes: 1)
+    add_folders(archivist, 1, ["Deeds", "Leases"])
+    add_folders(archivist, 2, ["Maps"])
+    expect archivist.post("/folders/1/move", `{"box_id":2}`).text_at("number") == "3"
+    expect archivist.post("/boxes/2/move", `{"before":1}`).status() == 200
+    expect archivist.post("/folders/1/move", `{"box_id":3}`).status() == 400
+    expect archivist.post("/boxes/2/move", `{"before":3}`).status() == 400
+
+    expect archivist.get("/series/1/boxes").text_at("items.0.label") == "2"
+    expect folder_list(archivist, 2) == "1 Maps, 2 Deeds"
+      and folder_list(archivist, 1) == "3 Leases"
+  })
+}

@@ -83,6 +83,18 @@ pub fn Shelf.remove_box(edit self, id: Int) {
   _ = @boxes.remove(at)
 }
 
+// Puts an unpublished box in front of the box `before`, or else at the end.
+pub fn Shelf.move_box(edit self, id: Int, before: Int?) {
+  @user.check_is_archivist()
+  from = find_box(@boxes, id)
+  @boxes[from].check_not_published()
+  to = place_for_box(@boxes, before)
+
+  box = @boxes.remove(from)
+  @boxes.insert(if to > from { to - 1 } else { to }, box)
+  renumber(edit @boxes)
+}
+
 // Claiming a box that's already one's own changes nothing.
 pub fn Shelf.claim_box(edit self, id: Int) {
   // Not even the archivist takes a box straight from its claimant.
@@ -158,6 +170,33 @@ pub fn Shelf.remove_folder(edit self, id: Int) {
   @boxes[at].check_not_published()
   _ = @boxes[at].folders.remove(place)
   renumber(edit @boxes)
+}
+
+// Takes a folder from an unpublished box, and puts it where `add_folder` would. The user has to be
+// able to edit both boxes.
+pub fn Shelf.move_folder(edit self, id: Int, box_id: Int, before: Int?) {
+  claim if succeeds {
+    @boxes.any(box => box.id == box_id and has_received(box, id))
+  }
+
+  (from, from_place) = find_folder(@boxes, id)
+  @user.check_may_edit(@boxes[from])
+  @boxes[from].check_not_published()
+  to = error.check_field(
+    "box_id",
+    @boxes.find_where(box => box.id == box_id),
+    "isn't a box in this series",
+  )
+  @user.check_may_edit(@boxes[to])
+  place = place_for_folder(@boxes[to], before)
+
+  _ = @boxes[from].folders.remove(from_place)
+  insert_folder(
+    edit @boxes,
+    to,
+    if to == from and place > from_place { place - 1 } else { place },
+    id,
+  )
 }
 
 // Fails unless the user may change this folder's title, dates and notes, which are kept elsewhere.

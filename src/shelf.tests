@@ -165,3 +165,42 @@ test "publishing takes the archivist and a folder, and is final" {
   expect shelf.add_folder(91, 1, none) fails e and e.code == "not_yours"
   expect shelf.check_may_describe(11) fails e and e.code == "not_yours"
 }
+
+fn Shelf.folder_ids(self) -> List<Int> {
+  @boxes.flat_map(box => box.folders.map(folder => folder.id))
+}
+
+test "a folder moves within its box, to another, or into a published one" {
+  var shelf = six_folders(published: [3])
+  shelf.move_folder(11, 1, 11)
+  shelf.move_folder(11, 1, 12)
+  expect shelf.folder_ids() == [11, 12, 21, 22, 31, 32]
+  shelf.move_folder(11, 1, none)
+  shelf.move_folder(22, 1, 12)
+  shelf.move_folder(21, 3, 32)
+  expect shelf.folder_ids() == [22, 12, 11, 31, 21, 32]
+  expect shelf.numbering() == "1 2 3 |  | 5 5a 6"
+  expect shelf.move_folder(21, 1, none) fails e and e.code == "published"
+}
+
+test "a volunteer moves a folder only between their own boxes" {
+  var shelf = six_folders(published: []).opened_by(volunteer("ann"))
+  for id in [1, 2] { shelf.claim_box(id) }
+  shelf.move_folder(11, 2, none)
+  expect shelf.move_folder(12, 3, none) fails e and e.code == "not_yours"
+  expect shelf.move_folder(31, 1, none) fails e and e.code == "not_yours"
+  expect shelf.move_box(1, none) fails e and e.code == "archivist_only"
+  expect shelf.folder_ids() == [12, 21, 22, 11, 31, 32]
+}
+
+test "boxes move around a published one, which stays as it is" {
+  var shelf = six_folders(published: [2])
+  shelf.move_box(1, 3)
+  expect shelf.folder_ids() == [21, 22, 11, 12, 31, 32]
+  expect shelf.numbering() == "3 4 | 5 6 | 7 8"
+  shelf.move_box(3, 2)
+  shelf.move_box(1, 2)
+  expect shelf.folder_ids() == [31, 32, 11, 12, 21, 22]
+  expect shelf.numbering() == "1 2 | 2a 2b | 3 4"
+  expect shelf.move_box(2, none) fails e and e.code == "published"
+}
