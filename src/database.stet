@@ -1,6 +1,7 @@
 // The tables.
 import server/db
 import server/db_group
+import server/db_rules
 import server/idempotency_sql
 import server/jobs_sql
 import server/members_sql
@@ -56,6 +57,39 @@ pub Migrations is db.Schema {
           date_to text,
           notes text not null,
           check ((date_from is null) = (date_to is null)))
+        """,
+    ),
+    // The Shelf is proved to keep these rules. They're here for the code that turns it into rows,
+    // and for anyone who edits the tables by hand.
+    db_rules.on_update(
+      "published_box_is_final",
+      "box",
+      "old.status <> 'published' or (new.status = 'published' and new.label = old.label)",
+    ),
+    db_rules.on_update(
+      "published_number_is_final",
+      "folder",
+      """
+        not exists (select 1 from box where id = old.box_id and status = 'published')
+        or (new.box_id = old.box_id and new.whole = old.whole and new.suffix = old.suffix)
+        """,
+    ),
+    db_rules.on_delete(
+      "published_folder_stays",
+      "folder",
+      "not exists (select 1 from box where id = old.box_id and status = 'published')",
+    ),
+    db_rules.on_insert(
+      "late_folder_has_suffix",
+      "folder",
+      "new.suffix <> '' or not exists (select 1 from box where id = new.box_id and status = 'published')",
+    ),
+    db_rules.on_update(
+      "moved_folder_has_suffix",
+      "folder",
+      """
+        new.box_id = old.box_id or new.suffix <> ''
+        or not exists (select 1 from box where id = new.box_id and status = 'published')
         """,
     ),
   ]

@@ -1,0 +1,38 @@
+// No route should be able to send these statements, so the tests send them directly.
+import sql
+import server/scenarios
+import server/test_db
+import ./scene { add_folders, add_series, folder_list, signed_in, with_server }
+
+with scenarios
+
+fn is_refused(take statement: Sql) -> Bool {
+  with db.Pool = db.new_pool(), db.Db = test_db.of_scene() {
+    _ = db.execute(db.unchecked(statement)) catch _ { return true }
+  }
+
+  false
+}
+
+test "the database itself guards published numbers" {
+  with_server(() => {
+    archivist = signed_in("archivist")
+    add_series(archivist, boxes: 2)
+    add_folders(archivist, 1, ["Deeds"])
+    add_folders(archivist, 2, ["Maps"])
+    _ = archivist.post("/boxes/1/publish", "")
+
+    expect is_refused("update folder set suffix = 'a' where id = 1")
+    expect is_refused("update folder set whole = 9 where id = 1")
+    expect is_refused("update folder set box_id = 2 where id = 1")
+    expect is_refused("delete from folder where id = 1")
+    expect is_refused("update box set status = 'unprocessed' where id = 1")
+    expect is_refused("update box set label = '9' where id = 1")
+    expect is_refused("update folder set whole = 1 where id = 2")
+    expect is_refused("update folder set box_id = 1 where id = 2")
+    expect is_refused("insert into folder (series_id, box_id, whole, suffix) values (1, 1, 9, '')")
+
+    expect not is_refused("update folder set whole = 9 where id = 2")
+    expect folder_list(archivist, 1) == "1 Deeds" and folder_list(archivist, 2) == "9 Maps"
+  })
+}
