@@ -25,6 +25,12 @@ pub data DateRange { from: PartialDate, to: PartialDate }
 
 pub DateRange is Json
 
+pub DateRange is Shown {
+  fn text(self) -> Text {
+    if @from == @to { "{@from}" } else { "{@from} to {@to}" }
+  }
+}
+
 // An undated folder has no `dates`.
 pub data Description { title: Title, dates: DateRange? = none, notes: Notes = "" }
 pub Description is Json

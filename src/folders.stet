@@ -24,7 +24,7 @@ pub fn add_routes(edit router: http.Router<Text>) {
 }
 
 // A folder's row, joined to its description's.
-data Listing is Row {
+pub data Listing {
   id: Id<FolderRows>,
   box_id: Int,
   number: Number,
@@ -34,7 +34,11 @@ data Listing is Row {
   notes: Text,
 }
 
-fn listings() -> sql.Rows<Listing> {
+pub Listing is Row
+
+pub fn Listing.dates(self) -> DateRange? { DateRange { from: try @date_from, to: try @date_to } }
+
+pub fn listings() -> sql.Rows<Listing> {
   """
     select id, box_id, whole, suffix, title, date_from, date_to, notes
     from {access.folders()} join {access.descriptions()} on folder_id = id
@@ -54,13 +58,14 @@ FolderView is Json { writes_null = true }
 FolderView is row_ids.Searchable { skip dates }
 
 fn Listing.view(self) -> FolderView {
-  dates: DateRange? = if @date_from is some(from) and @date_to is some(to) {
-    DateRange { from, to }
-  } else {
-    none
+  FolderView {
+    id: @id,
+    box_id: @box_id,
+    number: "{@number}",
+    title: @title,
+    dates: @dates(),
+    notes: @notes,
   }
-
-  FolderView { id: @id, box_id: @box_id, number: "{@number}", title: @title, dates, notes: @notes }
 }
 
 fn view(edit tx: Tx, id: Int) -> FolderView {

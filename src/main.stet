@@ -12,6 +12,7 @@ import ./accounts
 import ./boxes
 import ./code_mail
 import ./database
+import ./finding_aid
 import ./folders
 import ./series
 
@@ -20,6 +21,7 @@ fn add_routes(edit router: http.Router<Text>) {
   series.add_routes(edit router)
   boxes.add_routes(edit router)
   folders.add_routes(edit router)
+  finding_aid.add_routes(edit router)
   router.health("/healthz", () => true)
 }
 

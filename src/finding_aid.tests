@@ -1,0 +1,45 @@
+import server/scenarios { Reply }
+import ./scene { add_folders, add_series, signed_in, volunteer, with_server }
+
+with scenarios
+
+// Each row's cells, joined by bars.
+fn lines_of(reply: Reply) -> List<Text> {
+  csv.rows(reply.body.trim_prefix("\u{feff}"), ',').map(cells => cells.join("|"))
+}
+
+test "the spreadsheet has the series' folders in shelf order, and says which numbers may change" {
+  with_server(() => {
+    archivist = signed_in("archivist")
+    add_series(archivist, boxes: 2)
+    add_series(archivist, boxes: 1)
+    add_folders(archivist, 3, ["In another series"])
+    _ = archivist.post("/boxes/2/folders", `{"title":"Maps","dates":{"from":"1901","to":"1901"}}`)
+    _ = archivist.post(
+      "/boxes/1/folders",
+      `{"title":"Deeds, \"Café\"","dates":{"from":"1880","to":"1891-06"},"notes":"Damp\nTorn"}`,
+    )
+    _ = archivist.post("/boxes/1/publish", "")
+    add_folders(archivist, 1, ["=1+1"])
+
+    reply = archivist.get("/series/1/folders.csv")
+    expect reply.header("content-type") == "text/csv; charset=utf-8"
+    expect reply.header("content-disposition").contains("series-1-folders.csv")
+    expect lines_of(reply) == [
+      "Box|Folder|Title|Dates|Notes|Numbering",
+      "1|1|Deeds, \"Café\"|1880 to 1891-06|Damp\nTorn|published",
+      "1|1a|'=1+1|undated||published",
+      "2|2|Maps|1901||provisional",
+    ]
+  })
+}
+
+test "only the archivist downloads it, and an empty series has just the headings" {
+  with_server(() => {
+    archivist = signed_in("archivist")
+    add_series(archivist, boxes: 1)
+    expect volunteer(archivist, "ann").get("/series/1/folders.csv").status() == 403
+    expect archivist.get("/series/2/folders.csv").status() == 404
+    expect lines_of(archivist.get("/series/1/folders.csv")).size == 1
+  })
+}
