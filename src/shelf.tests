@@ -1,3 +1,6 @@
+import random
+import ./model { Action, Model, SeenBox, Step }
+
 fn archivist() -> User { User { id: "archivist", is_archivist: true } }
 fn volunteer(id: Str) -> User { User { id, is_archivist: false } }
 
@@ -203,4 +206,58 @@ test "boxes move around a published one, which stays as it is" {
   expect shelf.folder_ids() == [31, 32, 11, 12, 21, 22]
   expect shelf.numbering() == "1 2 | 2a 2b | 3 4"
   expect shelf.move_box(2, none) fails e and e.code == "published"
+}
+
+fn Shelf.perform(edit self, action: Action, new_id: Int) {
+  match action.kind {
+    :add_box => @add_box(new_id, "{new_id}", action.before)
+    :remove_box => @remove_box(action.box_id)
+    :move_box => @move_box(action.box_id, action.before)
+    :claim_box => @claim_box(action.box_id)
+    :release_box => @release_box(action.box_id)
+    :submit_box => @submit_box(action.box_id)
+    :publish_box => @publish_box(action.box_id)
+    :add_folder => @add_folder(new_id, action.box_id, action.before)
+    :remove_folder => @remove_folder(action.folder_id)
+    :move_folder => @move_folder(action.folder_id, action.box_id, action.before)
+    :describe_folder => @check_may_describe(action.folder_id)
+  }
+}
+
+fn check_against_model(steps: [Step]) {
+  var shelf = with_boxes(0), expected = Model()
+  for turn, step in model.opening_steps() + steps {
+    action = expected.action_for(step)
+    shelf = shelf.opened_by(User { id: action.who.name, is_archivist: action.who is :archivist })
+    if expected.allows(action) {
+      shelf.perform(action, turn + 1)
+      expected.apply(action, turn + 1)
+    } else {
+      expect shelf.perform(action, turn + 1) fails e and e.status is 403 | 404 | 409
+    }
+
+    expected.check(shelf.boxes.map(box => SeenBox {
+      id: box.id,
+      folders: box.folders.map(folder => (folder.id, "{folder.number}")),
+    }))
+  }
+}
+
+test "a shelf agrees with the model" (steps: List<Step>) { check_against_model(steps) }
+
+// Generated lists are short, and it takes a long run to crowd many folders between published ones.
+test "a shelf agrees with the model over a long run" (seed: u8) {
+  set_time_limit(120s)
+  var rng = random.new(u64(seed))
+  check_against_model(List.filled_by(150, _ => Step {
+    kind: if rng.below(3) == 0 {
+      :add_folder
+    } else {
+      model.Kind.all[rng.below(model.Kind.all.size)]
+    },
+    volunteer: model.Who.all[rng.below(2) * rng.below(3)],
+    box: rng.below(12),
+    folder: rng.below(12),
+    place: rng.below(12),
+  }))
 }

@@ -1,0 +1,162 @@
+// A plain model of one series, written from the spec. It knows who may do what and where each
+// folder is, and it judges numbers by how they're printed. It uses none of the program's code.
+
+pub type Who = archivist | ann | bo
+
+pub type Kind =
+  | add_box
+  | remove_box
+  | move_box
+  | claim_box
+  | release_box
+  | submit_box
+  | publish_box
+  | add_folder
+  | remove_folder
+  | move_folder
+  | describe_folder
+
+type Pick = Int where 0 <= it < 12
+
+// What's generated. Each pick counts around whatever the series has by then. Without `volunteer`
+// the archivist acts, so that most steps are allowed.
+pub data Step { kind: Kind, volunteer: Who?, box: Pick, folder: Pick, place: Pick }
+
+pub data Action { kind: Kind, who: Who, box_id: Int, folder_id: Int, before: Int? }
+
+// A box as the program shows it, with each folder's id and printed number.
+pub data SeenBox { id: Int, folders: List<(Int, Text)> }
+
+type State = free | held(Who) | handed_in | frozen
+data ModelBox { id: Int, state: State = :free, folders: List<Int> = [] }
+
+pub type Model { boxes: List<ModelBox> = [], cited: Map<Int, Text> = Map() }
+
+pub fn Model.new() -> Model { Model {} }
+
+// Three boxes with two folders each. Ann has the first and Bo the second.
+pub fn opening_steps() -> List<Step> {
+  step = Step { kind: :add_box, volunteer: none, box: 0, folder: 0, place: 0 }
+  var steps: List<Step> = [step, step, step]
+  for at in 0..6 { steps.push(Step { ..step, kind: :add_folder, box: at % 3 }) }
+  steps + [
+    Step { ..step, kind: :claim_box, volunteer: :ann },
+    Step { ..step, kind: :claim_box, volunteer: :bo, box: 1 },
+  ]
+}
+
+// An id of 0 names nothing.
+fn pick(ids: [Int], count: Int) -> Int {
+  if ids.is_empty() { 0 } else { ids[count % ids.size] }
+}
+
+pub fn Model.action_for(self, step: Step) -> Action {
+  box_ids = @boxes.map(box => box.id)
+  box_id = pick(box_ids, step.box)
+  neighbours = if step.kind is :add_box | :move_box {
+    box_ids
+  } else {
+    @boxes.filter(box => box.id == box_id).flat_map(box => copy box.folders)
+  }
+
+  Action {
+    kind: step.kind,
+    who: step.volunteer else :archivist,
+    box_id,
+    folder_id: pick(@boxes.flat_map(box => copy box.folders), step.folder),
+    before: neighbours.get(step.place % (neighbours.size + 1)),
+  }
+}
+
+pub fn Model.allows(self, action: Action) -> Bool {
+  is_archivist = action.who is :archivist
+  if action.kind is :add_box { return is_archivist }
+  box = @boxes.first_where(each => each.id == action.box_id) else return false
+  home = @boxes.first_where(each => each.folders.has(action.folder_id))?.state
+  may_edit = is_archivist or box.state == :held(action.who)
+  may_describe = home is not none and (is_archivist or home == :held(action.who))
+  match action.kind {
+    :add_box => is_archivist
+    :remove_box => is_archivist and box.folders.is_empty()
+    :move_box => is_archivist and box.state != :frozen
+    :claim_box => box.state == :free or box.state == :held(action.who)
+    :release_box | :submit_box => may_edit and box.state != :frozen
+    :publish_box => is_archivist and not box.folders.is_empty()
+    :add_folder => may_edit
+    :remove_folder => may_describe and home != :frozen
+    :move_folder => may_describe and home != :frozen and may_edit
+    :describe_folder => may_describe
+  }
+}
+
+// `new_id` is the id that the program gave to an added box or folder.
+pub fn Model.apply(edit self, action: Action, new_id: Int) {
+  if action.kind is :add_box { return @shelve(ModelBox { id: new_id }, action.before) }
+  at = @boxes.find_where(box => box.id == action.box_id) else panic("it was allowed")
+  match action.kind {
+    :add_box | :describe_folder => {}
+    :remove_box => _ = @boxes.remove(at)
+    :move_box => if action.before != action.box_id { @shelve(@boxes.remove(at), action.before) }
+    :claim_box => @boxes[at].state = :held(action.who)
+    :release_box => @boxes[at].state = :free
+    :submit_box => @boxes[at].state = :handed_in
+    :publish_box => @boxes[at].state = :frozen
+    :add_folder => @boxes[at].file(new_id, action.before)
+    :remove_folder => @take_out(action.folder_id)
+    :move_folder => if action.before != action.folder_id {
+      @take_out(action.folder_id)
+      @boxes[at].file(action.folder_id, action.before)
+    }
+  }
+}
+
+fn Model.shelve(edit self, take box: ModelBox, before: Int?) {
+  @boxes.insert(@boxes.find_where(other => before == other.id) else @boxes.size, box)
+}
+
+fn Model.take_out(edit self, folder_id: Int) {
+  for edit box in @boxes { box.folders.retain(id => id != folder_id) }
+}
+
+fn ModelBox.file(edit self, id: Int, before: Int?) {
+  @folders.insert(@folders.find_where(other => before == other) else @folders.size, id)
+}
+
+fn sort_key(printed: Str) -> (Int, Text) {
+  digits = printed.bytes.count(byte => byte.is_digit())
+  (printed[..digits].to_int() else panic("a number begins with digits"), printed[digits..])
+}
+
+// Call this after every action, allowed or not.
+pub fn Model.check(edit self, seen: [SeenBox]) {
+  expect seen.map(box => (box.id, box.folders.map(((id, _)) => id)))
+    == @boxes.map(box => (box.id, copy box.folders))
+
+  for at, box in seen {
+    if @boxes[at].state != :frozen { continue }
+    was_published = box.folders.any(((id, _)) => @cited.has(id))
+    for (id, printed) in box.folders {
+      if was_published and not @cited.has(id) { expect sort_key(printed).1 != "" }
+      expect @cited.get_or_insert(id, printed) == printed
+    }
+  }
+
+  shelf_order = seen.flat_map(box => copy box.folders)
+  expect shelf_order.count(((id, _)) => @cited.has(id)) == @cited.size
+
+  var previous = sort_key("0")
+  for at, (id, printed) in shelf_order {
+    expect previous < sort_key(printed)
+
+    // An unpublished folder has the next whole number, unless a published one leaves no room.
+    if not @cited.has(id) {
+      next = "{previous.0 + 1}"
+      has_room = shelf_order[at..].all(
+        ((later, number)) => not @cited.has(later) or sort_key(next) < sort_key(number)
+      )
+      expect if has_room { printed == next } else { sort_key(printed).0 == previous.0 }
+    }
+
+    previous = sort_key(printed)
+  }
+}
