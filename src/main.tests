@@ -2,6 +2,7 @@
 import json
 import tasks
 import server/scenarios { Reply, TestClient, anonymous }
+import server/test_db
 import ./model { Action, Model, SeenBox, Step }
 import ./scene { add_folders, add_series, folder_list, signed_in, volunteer, with_server }
 
@@ -61,6 +62,75 @@ test "the server agrees with the model" (steps: Steps) {
       }
 
       expected.check(seen_by(archivist))
+    }
+  })
+}
+
+test "the numbers in a box freeze as they stood, when it's published amid other people's typing" {
+  set_time_limit(120s)
+  with_server(() => {
+    archivist = signed_in("archivist")
+    (ann, bo) = (volunteer(archivist, "ann"), volunteer(archivist, "bo"))
+    add_series(archivist, boxes: 2)
+    _ = (ann.post("/boxes/1/claim", ""), bo.post("/boxes/2/claim", ""))
+    add_folders(bo, 2, ["Maps"])
+
+    (early, published, late) = simulate(
+      only: [],
+      () => tasks.all(
+        () => ann.post("/boxes/1/folders", `{"title":"Deeds"}`),
+        () => {
+          expect archivist.post("/boxes/2/publish", "").status() == 200
+          folder_list(archivist, 2)
+        },
+        () => bo.post("/boxes/2/folders", `{"title":"Wills"}`),
+      ),
+    )
+
+    // Each of the two came either before the publication or after it.
+    expect late.status() is 201 | 403
+    expect folder_list(archivist, 2) == published
+    expect (early.text_at("number"), late.status(), published[..]) is ("1", 201, "2 Maps, 3 Wills")
+      | ("1", 403, "2 Maps")
+      | ("0a", 201, "1 Maps, 2 Wills")
+      | ("0a", 403, "1 Maps")
+  })
+}
+
+// A published folder can't be deleted, so a duplicate would be there for good.
+test "whatever fails, a retried insertion adds one folder, with its description" {
+  set_time_limit(5m)
+  with_server(() => {
+    archivist = signed_in("archivist")
+    add_series(archivist, boxes: 2)
+    add_folders(archivist, 1, ["Deeds"])
+    add_folders(archivist, 2, ["Maps"])
+    add_folders(archivist, 1, ["Leases"])
+    _ = archivist.post("/boxes/2/publish", "")
+
+    retrying = archivist.with_header("idempotency-key", "plans")
+    _ = simulate(() => retrying.post("/boxes/2/folders", `{"title":"Plans"}`))
+    expect retrying.post("/boxes/2/folders", `{"title":"Plans"}`).text_at("number") == "3a"
+    expect folder_list(archivist, 2) == "3 Maps, 3a Plans"
+    expect test_db.rows("select id from folder").size == 4
+  })
+}
+
+test "a stranger can neither read nor change anything" {
+  with_server(() => {
+    archivist = signed_in("archivist")
+    add_series(archivist, boxes: 1)
+    add_folders(archivist, 1, ["Deeds"])
+    for path in [
+      "/people", "/series", "/series/1/boxes", "/series/1/folders.csv", "/boxes/1",
+      "/boxes/1/folders",
+    ] {
+      expect anonymous().get(path).status() == 401
+    }
+
+    for kind in model.Kind.all {
+      action = Action { kind, who: :ann, box_id: 1, folder_id: 1, before: none }
+      expect send(anonymous(), action, "2").status() == 401
     }
   })
 }
