@@ -19,8 +19,9 @@ data Line is Row { label: Text, status: Status, folder: Listing }
 fn download(_: Staff<Text>, id: Int) -> Response {
   _ = error.found(db.one<Int>("select id from {access.series()} where id = {id}"))
 
-  // :words keeps a spreadsheet from running a cell as a formula, or turning it into a date.
-  var sheet = csv.Writer.for_people(',', List.filled(6, csv.ColumnFormat.words))
+  // :words keeps a spreadsheet from running a cell as a formula, or turning it into a date. Folder
+  // numbers need no such care, and it would put a ' in front of 47e.
+  var sheet = csv.Writer.for_people(',', [:words, :general, :words, :words, :words, :words])
   sheet.write_row(["Box", "Folder", "Title", "Dates", "Notes", "Numbering"])
   db.each_batch(
     """

@@ -43,3 +43,14 @@ test "only the archivist downloads it, and an empty series has just the headings
     expect lines_of(archivist.get("/series/1/folders.csv")).size == 1
   })
 }
+
+test "a number that begins like 1e5 is printed as it's cited" {
+  with_server(() => {
+    archivist = signed_in("archivist")
+    add_series(archivist, boxes: 1)
+    add_folders(archivist, 1, ["Deeds"])
+    _ = archivist.post("/boxes/1/publish", "")
+    add_folders(archivist, 1, ["A", "B", "C", "D", "E"])
+    expect lines_of(archivist.get("/series/1/folders.csv")).last() == "1|1e|E|undated||published"
+  })
+}
