@@ -19,8 +19,13 @@ import ./series
 fn add_routes(edit router: http.Router<Text>) {
   accounts.add_routes(edit router)
   series.add_routes(edit router)
-  boxes.add_routes(edit router)
-  folders.add_routes(edit router)
+
+  // Renumbering the largest series can come close to the usual limit of 250 ms.
+  router.with(http.Options { cpu: 3s }, group => {
+    boxes.add_routes(edit group)
+    folders.add_routes(edit group)
+  })
+
   finding_aid.add_routes(edit router)
   router.health("/healthz", () => true)
 }

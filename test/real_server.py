@@ -1,0 +1,166 @@
+#!/usr/bin/env python3
+# Runs two copies of the built server on one database: first with volunteers who race each other,
+# and then with the largest series that the limits allow.
+import csv
+import http.client
+import io
+import json
+import os
+import re
+import socket
+import subprocess
+import time
+from concurrent.futures import ThreadPoolExecutor
+
+PORTS = [int(os.environ["PORT"]), int(os.environ["PORT"]) + 1]
+SETTINGS = {
+    "ARCHIVIST_EMAIL": "archivist@example.org",
+    "ARCHIVIST_PASSWORD": "the archivist's password",
+    "SMTP": "log",
+    "MAIL_FROM": "log@example.org",
+}
+servers = []
+
+
+def wait_for(find, what):
+    deadline = time.monotonic() + 60
+    while not (found := find()):
+        assert time.monotonic() < deadline, f"gave up waiting for {what}"
+        time.sleep(0.05)
+    return found
+
+
+def is_listening(port):
+    with socket.socket() as probe:
+        return probe.connect_ex(("127.0.0.1", port)) == 0
+
+
+def start(port):
+    with open("server.log", "a") as log:
+        settings = {**os.environ, **SETTINGS, "PORT": str(port)}
+        servers.append(subprocess.Popen([os.environ["PROGRAM"]], env=settings, stdout=log, stderr=log))
+    wait_for(lambda: is_listening(port), "the server")
+
+
+def send(token, method, path, body=None, copy=0):
+    headers = {"Content-Type": "application/json"}
+    if token:
+        headers["Authorization"] = f"Bearer {token}"
+    connection = http.client.HTTPConnection("127.0.0.1", PORTS[copy], timeout=90)
+    began = time.monotonic()
+    connection.request(method, path, None if body is None else json.dumps(body), headers)
+    response = connection.getresponse()
+    content = response.read()
+    connection.close()
+    print(f"{method} {path}: {response.status}, {len(content)} bytes, {time.monotonic() - began:.2f} s")
+    return response.status, content
+
+
+def call(*request, **options):
+    status, content = send(*request, **options)
+    assert 200 <= status < 300, content
+    return json.loads(content) if content else None
+
+
+def log_in(email, password):
+    return call(None, "POST", "/login", {"email": email, "password": password})["token"]
+
+
+def mailed_codes():
+    with open("server.log") as log:
+        return re.findall(r"Code: ([\w.-]+)", log.read())
+
+
+def invite(archivist, email):
+    earlier = len(mailed_codes())
+    call(archivist, "POST", "/people", {"email": email})
+    code = wait_for(lambda: mailed_codes()[earlier:], "the invitation")[0]
+    call(None, "POST", "/password", {"code": code, "password": "a volunteer's password"})
+    return log_in(email, "a volunteer's password")
+
+
+def sheet(archivist, series):
+    status, content = send(archivist, "GET", f"/series/{series}/folders.csv")
+    assert status == 200, content
+    return list(csv.DictReader(io.StringIO(content.decode("utf-8-sig"), newline="")))
+
+
+def numbers(archivist, series):
+    return [row["Folder"] for row in sheet(archivist, series)]
+
+
+def counting(first, last):
+    return [str(number) for number in range(first, last + 1)]
+
+
+def check_races(archivist):
+    volunteers = [invite(archivist, f"volunteer{n}@example.org") for n in range(4)]
+    series = call(archivist, "POST", "/series", {"title": "Mill papers"})["id"]
+    boxes = [call(archivist, "POST", f"/series/{series}/boxes", {"label": label})["id"] for label in counting(1, 8)]
+
+    def work(n):
+        mine = []
+        for box in boxes:
+            status, _ = send(volunteers[n], "POST", f"/boxes/{box}/claim", copy=n % 2)
+            assert status in (200, 409)
+            if status == 200:
+                mine.append(box)
+                for _ in range(5):
+                    call(volunteers[n], "POST", f"/boxes/{box}/folders", {"title": "Letters"}, copy=n % 2)
+        return mine
+
+    with ThreadPoolExecutor(4) as pool:
+        assert sorted(sum(pool.map(work, range(4)), [])) == boxes
+    listed = [(row["Box"], row["Folder"]) for row in sheet(archivist, series)]
+    assert listed == [(str(n // 5 + 1), str(n + 1)) for n in range(40)], listed
+
+
+def check_largest(archivist):
+    # It's one box and one folder short of full. The text is as long as it may be, and is all
+    # quotes, which a spreadsheet has to double.
+    series = call(archivist, "POST", "/series", {"title": "Everything"})["id"]
+    seed = f"""
+        insert into box (id, series_id, position, label, status)
+        select 10000 + n, {series}, n - 1, n, 'unprocessed' from generate_series(1, 999) n;
+        insert into folder (id, series_id, box_id, whole, suffix)
+        select 10000 + n, {series}, 10000 + greatest(1, n - 9000), n, '' from generate_series(1, 9999) n;
+        insert into description
+        select id, repeat('"', 1000), '1914-08-04', '1918-11-11', repeat('"', 4000)
+        from folder where series_id = {series}"""
+    subprocess.run(["psql", "-q", "-v", "ON_ERROR_STOP=1", "-c", seed, os.environ["DATABASE_URL"]], check=True)
+
+    # This renumbers every folder.
+    first = call(archivist, "POST", "/boxes/10001/folders", {"title": "First", "before": 10001})
+    call(archivist, "PUT", f"/folders/{first['id']}", {"title": '"' * 1000, "notes": '"' * 4000})
+    last_box = call(archivist, "POST", f"/series/{series}/boxes", {"label": "1000"})["id"]
+    assert send(archivist, "POST", "/boxes/10001/folders", {"title": "One too many"})[0] == 409
+    assert send(archivist, "POST", f"/series/{series}/boxes", {"label": "1001"})[0] == 409
+    assert len(call(archivist, "GET", f"/series/{series}/boxes")["items"]) == 1000
+    assert len(call(archivist, "GET", "/boxes/10001/folders")["items"]) == 500
+    assert numbers(archivist, series) == counting(1, 10000)
+
+    # The worst case for suffixes is when nearly every folder has to fit below number 1.
+    call(archivist, "POST", "/boxes/10999/move", {"before": 10001})
+    call(archivist, "POST", "/boxes/10999/publish")
+    call(archivist, "POST", "/boxes/10001/move", {"before": 10999})
+    call(archivist, "POST", f"/folders/{first['id']}/move", {"box_id": last_box})
+    call(archivist, "DELETE", f"/folders/{first['id']}")
+    crowded = numbers(archivist, series)
+    assert crowded[:2] == ["0a", "0b"] and crowded[:9001] == sorted(set(crowded[:9001]))
+    assert crowded[9001:] == counting(1, 998)
+
+
+try:
+    for port in PORTS:
+        start(port)
+    archivist = log_in(SETTINGS["ARCHIVIST_EMAIL"], SETTINGS["ARCHIVIST_PASSWORD"])
+    check_races(archivist)
+    check_largest(archivist)
+except BaseException:
+    with open("server.log") as log:
+        print(*log.readlines()[-20:], sep="")
+    raise
+finally:
+    for server in servers:
+        server.kill()
+        server.wait()
