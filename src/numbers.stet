@@ -67,6 +67,8 @@ pub fn is_below(number: Number, limit: Number?) -> Bool {
 fn suffix_between(low: Str, high: Str) -> Text {
   proved require is_suffix(low) and is_suffix(high) and (high == "" or low < high)
   claim is_suffix(result) and low < result and (high == "" or result < high)
+  claim terminates
+  decreases low.size + high.size
 
   first = low.get(0) else '-'
   if first != 'z' {
@@ -76,5 +78,7 @@ fn suffix_between(low: Str, high: Str) -> Text {
 
   low_rest = if low == "" { "" } else { low[1..] }
   high_rest = if high.get(0) == first { high[1..] } else { "" }
+
+  // allow(deep-input): callers never supply a suffix, and each is at most one mark longer than its neighbours'.
   "{Char(first)}" + suffix_between(low_rest, high_rest)
 }

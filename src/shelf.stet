@@ -26,7 +26,7 @@ pub type Shelf { user: User, pub readonly boxes: List<Box> }
       if box.stage is :published { @boxes.any(later => is_still_citable(box, later)) }
     }
   }
-  // All that a volunteer can do to a box that isn't theirs is claim it, if it's unprocessed.
+  // A volunteer can only claim an unprocessed box, and then edit its folders or give it up.
   claim every method {
     if not @user.is_archivist {
       @boxes.size == (old @boxes).size
@@ -45,9 +45,10 @@ spec fn is_respected(before: Box, after: Box, volunteer: Text) -> Bool {
   is_theirs = before.stage is :claimed(claimant) and claimant == volunteer
   is_taken_up =
     before.stage is :unprocessed and after.stage is :claimed(taker) and taker == volunteer
+  is_given_up = is_theirs and after.stage is :unprocessed | :in_review
   after.id == before.id
     and after.label == before.label
-    and (is_theirs or is_taken_up or after.stage == before.stage)
+    and (after.stage == before.stage or is_taken_up or is_given_up)
     and (is_theirs or has_same_folders(before.folders, after.folders))
 }
 
@@ -119,6 +120,8 @@ pub fn Shelf.release_box(edit self, id: Int) { @hand_over(id, :unprocessed) }
 pub fn Shelf.submit_box(edit self, id: Int) { @hand_over(id, :in_review) }
 
 fn Shelf.hand_over(edit self, id: Int, take stage: Stage) {
+  proved require stage is :unprocessed | :in_review
+
   at = find_box(@boxes, id)
   @user.check_may_edit(@boxes[at])
   @boxes[at].check_not_published()
