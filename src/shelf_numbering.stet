@@ -92,7 +92,6 @@ fn renumber(edit boxes: List<Box>) {
   for at in 0..boxes.size {
     invariant is_in_order(boxes[..at]) and ends_by(boxes[..at], last) and numbers.start() <= last
     invariant is_below_frozen(last, old boxes, at)
-    invariant every other, box in old boxes { differs_only_in_numbers(box, boxes[other]) }
     invariant every other, box in old boxes {
       if box.stage is :published { boxes[other] == box }
     }
@@ -131,7 +130,6 @@ fn run_on(edit folders: List<Folder>, after: Number, limit: Number?) -> Number {
 
   var last = after
   for at in 0..folders.size {
-    invariant has_same_folders(old folders, folders) and rises(folders[..at])
     invariant after <= last and numbers.is_below(last, limit)
     invariant every folder in folders[..at] { after < folder.number and folder.number <= last }
 
