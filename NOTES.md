@@ -10,6 +10,10 @@
   hyphen, which sorts before `a`: 47, 47-a, 47a, 47aa, 47b.
 - **May a published folder be deleted or moved?** Here it may not, since its number may have been
   cited. The archivist can correct its description, or retitle it "Number not used".
+- **Should the spreadsheet have unpublished boxes?** Here it has every folder, and its last column
+  says whether the number is `published` or `provisional`. Filter on that before printing.
+- **Do researchers use this service?** Here they don't. They cite from the printed finding aid, and
+  nothing can be read without signing in.
 
 ## Rules that must always hold
 
@@ -22,3 +26,23 @@
 6. Only I and the archivist can change the folders of a box that I've claimed, and only the
    archivist those of any other box.
 7. Only people whom the archivist invited get in, and only my own mailbox can reset my password.
+
+## Other rules
+
+- A folder that's added at the front of a published box takes its suffix from just below that box's
+  first number: 47a in front of 48, even if the box before ends at 40.
+- After 47z come 47za, 47zb and so on.
+- An unpublished folder's number can change whenever its series does. Its id never changes.
+- The archivist may publish any box that has a folder, whether or not it was handed in.
+- To send a box back from review, the archivist releases it, and a volunteer claims it again.
+- A volunteer may hold several boxes, and a claim doesn't expire. A disabled volunteer's boxes stay
+  claimed until the archivist releases them.
+- Claiming one's own box again, or publishing a published one, succeeds and changes nothing.
+- A box's label is the archivist's to choose, is unique in its series, and doesn't follow its place
+  on the shelf.
+- Setting a password with a code ends all of that person's sessions. Nobody is mailed a new reset
+  code within ten minutes of an unused one.
+- The spreadsheet puts a `'` in front of text that a spreadsheet would run or convert, such as the
+  title `=1+1` or the lone date `1914-08`. It never does so to a folder number.
+- A series holds up to 1,000 boxes and 10,000 folders. A series' title has up to 500 characters and
+  a box's label 40. A folder's title has up to 1,000 bytes and its notes 4,000.

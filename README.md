@@ -1,4 +1,102 @@
 # Volunteer box processing log
 
-An HTTP service on Postgres, in which volunteers claim boxes of donated papers and type in their
-folder lists, and the archivist publishes them.
+An HTTP service on Postgres for cataloguing donated papers. Volunteers claim boxes and type in
+their folder lists. Folder numbers run on across a series' boxes. When the archivist publishes a
+box its numbers freeze, and a folder that's added to it later gets a number such as 47a.
+
+## Running it
+
+Build it with `stet release`, which writes the program to out/. It needs Postgres 14 or later, and
+makes its own tables. Several copies may share a database.
+
+| Setting | Meaning |
+|-|-|
+| `DATABASE_URL` | The database |
+| `ARCHIVIST_EMAIL`, `ARCHIVIST_PASSWORD` | Adds an archivist. Each address is added once, so starting with a new one adds another |
+| `SMTP` | The mail relay's `host:port`, which has to offer TLS. `log` prints each mail instead |
+| `SMTP_LOGIN` | `user:password@host`, if the relay needs it |
+| `MAIL_FROM` | The sender's address |
+| `HOST`, `PORT`, `HOSTS` | Where it listens (127.0.0.1:8080), and the host names that it answers to |
+
+To try it on a development database, build it with `stet build`, and then:
+
+    export ARCHIVIST_EMAIL=archivist@example.org ARCHIVIST_PASSWORD='choose a long one'
+    SMTP=log MAIL_FROM=log@example.org kit/bin/with-database tmp/main
+
+In another shell:
+
+    token=$(curl -s 127.0.0.1:8080/login \
+      --json '{"email": "archivist@example.org", "password": "choose a long one"}' |
+      sed 's/.*"token":"\([^"]*\)".*/\1/')
+    api() { curl -s -w '\n' -H "Authorization: Bearer $token" "127.0.0.1:8080$@"; }
+
+    api /people --json '{"email": "ann@example.org"}'
+    api /series --json '{"title": "Mill papers"}'
+    api /series/1/boxes --json '{"label": "1"}'
+    api /boxes/1/folders --json '{"title": "Deeds", "dates": {"from": "1880", "to": "1891-06"}}'
+    api /boxes/1/folders --json '{"title": "Wills", "notes": "Water damage"}'
+    api /boxes/1/publish -X POST
+    api /boxes/1/folders --json '{"title": "Leases", "before": 2}'    # becomes 1a
+    api /series/1/folders.csv
+
+## Routes
+
+Bodies are JSON, and `?` marks a field that may be left out. `before` is the id of the box or folder
+to go in front of, and without it the place is the end. A write to a series that's sent again with
+the same `Idempotency-Key` header is done only once.
+
+| Route | Who | What |
+|-|-|-|
+| `POST /login` `{email, password}` | Anyone | Returns a bearer `token` |
+| `POST /forgot-password` `{email}` | Anyone | Mails a code that lasts an hour |
+| `POST /password` `{code, password}` | Anyone | Sets a password with a mailed code |
+| `POST /logout` | Signed in | |
+| `GET /people`, `POST /people` `{email}` | Archivist | Lists people, or mails an invitation that lasts a week |
+| `POST /people/:id/disable`, `…/enable` | Archivist | Shuts a volunteer out, or lets them back in |
+| `GET /series` | Signed in | 100 at a time. Pass a reply's `next` as `?after=` |
+| `POST /series` `{title}` | Archivist | |
+| `GET /series/:id/folders.csv` | Archivist | The spreadsheet for the finding aid |
+| `GET /series/:id/boxes`, `GET /boxes/:id` | Signed in | `status` is `unprocessed`, `claimed`, `in_review` or `published` |
+| `POST /series/:id/boxes` `{label, before?}` | Archivist | |
+| `POST /boxes/:id/move` `{before?}` | Archivist | Only an unpublished box |
+| `DELETE /boxes/:id` | Archivist | Only an empty box |
+| `POST /boxes/:id/claim` | Signed in | Only an unprocessed box |
+| `POST /boxes/:id/release` | Editor | Makes it unprocessed again, and keeps its folders |
+| `POST /boxes/:id/submit` | Editor | Hands it in for review, which ends the claim |
+| `POST /boxes/:id/publish` | Archivist | Freezes its numbers for good, and ends any claim |
+| `GET /boxes/:id/folders` | Signed in | 500 at a time, in shelf order |
+| `POST /boxes/:id/folders` `{title, dates?, notes?, before?}` | Editor | |
+| `PUT /folders/:id` `{title, dates?, notes?}` | Editor | Replaces the description |
+| `POST /folders/:id/move` `{box_id, before?}` | Editor of both | Only from an unpublished box, within its series |
+| `DELETE /folders/:id` | Editor | Only from an unpublished box |
+
+A box's editors are its claimant and the archivist. `dates` is `{from, to}`, and each end is like
+`"1914"`, `"1914-08"` or `"1914-08-04"`. NOTES.md has the limits and the finer rules.
+
+## What's proved, and what's only tested
+
+These are proved of every change to a series, as it's worked out in memory (src/shelf.stet):
+
+- A published box stays published under its label, and each of its folders stays in it with the
+  same number.
+- Folder numbers strictly increase along the shelf, so none is repeated.
+- A folder that's added or moved to a published box gets a suffixed number.
+- A claim never takes a box that isn't unprocessed. A volunteer can't publish a box, or end someone
+  else's claim.
+- A volunteer can't add, delete or reorder the folders of a box that they haven't claimed, or pass
+  the check for changing their descriptions.
+
+It's also proved that the number that follows another is the next whole one, unless that would reach
+the limit that it's given, and otherwise a suffixed one between the two (src/numbers.stet).
+
+The rest is only tested:
+
+- That allowed changes are accepted, that a folder goes where it was sent and no unpublished one is
+  lost, and that numbers run on across a whole series. Generated sequences of changes are compared
+  with a plain model of the spec, both in memory and through the server.
+- Loading and saving a series, telling who the caller is, and the locking that makes simultaneous
+  claims and edits take turns.
+- Sign-in, invitations, password recovery, dates and the spreadsheet.
+
+At run time, a series' order is checked each time it's loaded for a change. The database also
+refuses a repeated number, and any change to a published folder's number or box.
