@@ -36,3 +36,19 @@ test "the database itself guards published numbers" {
     expect folder_list(archivist, 1) == "1 Deeds" and folder_list(archivist, 2) == "9 Maps"
   })
 }
+
+// That can happen when rows are restored by hand, and their sequences aren't.
+test "an id that the database gives out twice doesn't overwrite a box or a folder" {
+  with_server(() => {
+    archivist = signed_in("archivist")
+    add_series(archivist, boxes: 2)
+    add_folders(archivist, 1, ["Deeds"])
+    expect not is_refused("alter sequence box_id_seq restart")
+    expect not is_refused("alter sequence folder_id_seq restart")
+
+    expect archivist.post("/boxes/2/folders", `{"title":"Maps"}`).status() == 500
+    expect archivist.post("/series/1/boxes", `{"label":"3"}`).status() == 500
+    expect folder_list(archivist, 1) == "1 Deeds" and folder_list(archivist, 2) == ""
+    expect archivist.get("/boxes/1").text_at("label") == "1"
+  })
+}

@@ -1,6 +1,6 @@
 // A series' boxes and folders in shelf order, and every change that can be made to them. Nothing
 // here knows about requests or tables.
-part shelf_numbering
+part shelf_ids, shelf_numbering
 
 import error
 import ./numbers { Number }
@@ -19,6 +19,7 @@ pub data Box { id: Int, label: Text, stage: Stage = :unprocessed, folders: List<
 // A series as one user has opened it. Each method acts as that user.
 pub type Shelf { user: User, pub readonly boxes: List<Box> }
   claim is_in_order(@boxes)
+  claim has_distinct_ids(@boxes)
   claim every method { @user == old @user }
   // A cited number always leads to the same folder in the same box.
   claim every method {
@@ -52,9 +53,10 @@ spec fn is_respected(before: Box, after: Box, volunteer: Text) -> Bool {
     and (is_theirs or has_same_folders(before.folders, after.folders))
 }
 
-// Fails with 500 if the numbers are out of order.
+// Fails with 500 if the numbers are out of order, or an id is repeated.
 pub fn Shelf.new(take user: User, take boxes: List<Box>) -> Shelf {
   check_order(boxes)
+  check_ids(boxes)
   Shelf { user, boxes }
 }
 
@@ -70,6 +72,7 @@ pub fn Shelf.add_box(edit self, id: Int, label: Str, before: Int?) {
     fail error.conflict("A series can have at most {max_boxes} boxes.", code: "series_full")
   }
 
+  if @boxes.any(box => box.id == id) { fail id_in_use(id) }
   @boxes.insert(at, Box { id, label })
 }
 
@@ -157,6 +160,7 @@ pub fn Shelf.add_folder(edit self, id: Int, box_id: Int, before: Int?) {
     fail error.conflict("A series can have at most {max_folders} folders.", code: "series_full")
   }
 
+  if @boxes.any(box => box.folders.any(folder => folder.id == id)) { fail id_in_use(id) }
   insert_folder(edit @boxes, at, place, id)
 }
 

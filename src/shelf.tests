@@ -106,6 +106,25 @@ test "a stored series that repeats a number isn't opened" {
   expect Shelf(archivist(), boxes) fails e and e.status == 500
 }
 
+test "a stored series that repeats an id isn't opened" {
+  // The ids of the second box, of its folder, and whether that's refused.
+  (box_id, folder_id, is_refused) = each((1, 2, true), (2, 1, true), (2, 2, false))
+  boxes = [
+    Box { id: 1, label: "1", folders: [Folder { id: 1, number: Number { whole: 1 } }] },
+    Box {
+      id: box_id,
+      label: "2",
+      folders: [Folder { id: folder_id, number: Number { whole: 2 } }],
+    },
+  ]
+
+  if is_refused {
+    expect Shelf(archivist(), boxes) fails e and e.status == 500
+  } else {
+    expect Shelf(archivist(), boxes).numbering() == "1 | 2"
+  }
+}
+
 // Its numbers are "1 2 | 3 4 | 5 6", and each folder's id is its box's and its place, as in 21.
 fn six_folders(published: [Int]) -> Shelf {
   var shelf = with_boxes(3)

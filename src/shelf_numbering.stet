@@ -142,7 +142,8 @@ fn run_on(edit folders: List<Folder>, after: Number, limit: Number?) -> Number {
 
 fn insert_folder(edit boxes: List<Box>, at: Size, place: Size, id: Int) {
   proved require is_in_order(boxes) and at < boxes.size and place <= boxes[at].folders.size
-  claim is_in_order(boxes) and boxes.size == (old boxes).size
+  proved require has_distinct_ids(boxes) and not has_folder(boxes, id)
+  claim is_in_order(boxes) and has_distinct_ids(boxes) and boxes.size == (old boxes).size
   claim boxes[at].id == (old boxes)[at].id and boxes[at].label == (old boxes)[at].label
   claim boxes[at].stage == (old boxes)[at].stage and has_received(boxes[at], id)
   claim every other, box in old boxes { other == at or differs_only_in_numbers(box, boxes[other]) }
