@@ -1,6 +1,6 @@
 // A series' boxes and folders in shelf order, and every change that can be made to them. Nothing
 // here knows about requests or tables.
-part shelf_ids, shelf_numbering
+part shelf_ids, shelf_lemmas, shelf_numbering
 
 import error
 import ./numbers { Number }
@@ -21,6 +21,11 @@ pub type Shelf { user: User, pub readonly boxes: List<Box> }
   claim is_in_order(@boxes)
   claim has_distinct_ids(@boxes)
   claim every method { @user == old @user }
+  // Numbers run on, as they do on an empty shelf. This isn't asked of a series that's opened, so
+  // that one which was numbered by hand can still be changed.
+  claim every method {
+    if runs_on(old @boxes) { runs_on(@boxes) }
+  }
   // A cited number always leads to the same folder in the same box.
   claim every method {
     every box in old @boxes {
@@ -74,6 +79,7 @@ pub fn Shelf.add_box(edit self, id: Int, label: Str, before: Int?) {
 
   if @boxes.any(box => box.id == id) { fail id_in_use(id) }
   @boxes.insert(at, Box { id, label })
+  proof empty_box_is_passed_over(old @boxes, @boxes, at)
 }
 
 pub fn Shelf.remove_box(edit self, id: Int) {
@@ -85,6 +91,7 @@ pub fn Shelf.remove_box(edit self, id: Int) {
   }
 
   _ = @boxes.remove(at)
+  proof empty_box_is_passed_over(@boxes, old @boxes, at)
 }
 
 // Puts an unpublished box in front of the box `before`, or else at the end.

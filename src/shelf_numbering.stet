@@ -7,7 +7,57 @@ spec fn is_in_order(boxes: [Box]) -> Bool {
     and every a in 0..boxes.size, b in a + 1..boxes.size { precedes(boxes[a], boxes[b]) }
 }
 
-// The same, of the published boxes alone.
+// Each unpublished folder follows the one before it on the shelf, in whichever box that is.
+spec fn runs_on(boxes: [Box]) -> Bool {
+  every at, box in boxes {
+    box.stage is :published or runs_on_from(number_before(boxes, at), box.folders, boxes, at + 1)
+  }
+}
+
+spec fn runs_on_from(after: Number, folders: [Folder], boxes: [Box], later: Int) -> Bool {
+  every place, folder in folders {
+    previous = if place == 0 { after } else { folders[place - 1].number }
+    follows(previous, folder.number, is_whole_free(previous.whole + 1, boxes, later))
+  }
+}
+
+// It's the next whole number if there's room for that, and only otherwise a suffixed one.
+spec fn follows(previous: Number, number: Number, has_room: Bool) -> Bool {
+  if has_room {
+    number.whole == previous.whole + 1 and number.suffix == ""
+  } else {
+    number.whole == previous.whole and number.suffix != ""
+  }
+}
+
+// The whole number is below every published number in the boxes from `from` on.
+spec fn is_whole_free(whole: Int, boxes: [Box], from: Int) -> Bool {
+  every at, box in boxes {
+    if at >= from and box.stage is :published {
+      every folder in box.folders { is_whole_below(whole, folder.number) }
+    }
+  }
+}
+
+spec fn has_room(whole: Int, limit: Number?) -> Bool {
+  if limit is some(high) { is_whole_below(whole, high) } else { true }
+}
+
+spec fn is_whole_below(whole: Int, number: Number) -> Bool {
+  whole < number.whole or (whole == number.whole and number.suffix != "")
+}
+
+// The last number in the boxes in front of this place on the shelf.
+spec fn number_before(boxes: [Box], at: Int) -> Number {
+  if not (0 < at <= boxes.size) { return numbers.start() }
+  if boxes[at - 1].folders.last() is some(folder) {
+    folder.number
+  } else {
+    number_before(boxes, at - 1)
+  }
+}
+
+// Like `is_in_order`, of the published boxes alone.
 spec fn is_frozen_in_order(boxes: [Box]) -> Bool {
   (every box in boxes {
     if box.stage is :published { rises(box.folders) }
@@ -56,6 +106,18 @@ spec fn differs_only_in_numbers(before: Box, after: Box) -> Bool {
     and has_same_folders(before.folders, after.folders)
 }
 
+// Until a box is published, the finding aid counts 1, 2, 3 with no gap and no suffix.
+pub proof fn unpublished_series_counts_from_one(boxes: [Box], at: Int, place: Int) {
+  require runs_on(boxes), every box in boxes { box.stage is not :published }
+  require 0 <= at < boxes.size and 0 <= place < boxes[at].folders.size
+  claim boxes[at].folders[place].number.whole
+    == boxes[..at].sum(box => box.folders.size) + place + 1
+  claim boxes[at].folders[place].number.suffix == ""
+
+  counts_up_to_box(boxes, at)
+  counts_within_box(boxes, at, place)
+}
+
 // Tests boxes that come from outside, in one pass.
 fn check_order(boxes: [Box]) {
   claim if succeeds { is_in_order(boxes) }
@@ -81,7 +143,7 @@ fn check_order(boxes: [Box]) {
 // Gives new numbers to the folders of unpublished boxes, around those that are frozen.
 fn renumber(edit boxes: List<Box>) {
   proved require is_frozen_in_order(boxes)
-  claim is_in_order(boxes)
+  claim is_in_order(boxes) and runs_on(boxes)
   claim boxes.size == (old boxes).size
   claim every at, box in old boxes { differs_only_in_numbers(box, boxes[at]) }
   claim every at, box in old boxes {
@@ -92,13 +154,23 @@ fn renumber(edit boxes: List<Box>) {
   for at in 0..boxes.size {
     invariant is_in_order(boxes[..at]) and ends_by(boxes[..at], last) and numbers.start() <= last
     invariant is_below_frozen(last, old boxes, at)
+    invariant last == number_before(boxes, at)
+    invariant every done in 0..at {
+      boxes[done].stage is :published
+        or runs_on_from(number_before(boxes, done), boxes[done].folders, old boxes, done + 1)
+    }
+
     invariant every other, box in old boxes {
       if box.stage is :published { boxes[other] == box }
     }
 
     if boxes[at].stage is not :published {
       limit = first_frozen(boxes, at + 1)
+      spec before = boxes
       last = run_on(edit boxes[at].folders, last, limit)
+      prove every done in 0..=at { number_before(boxes, done) == number_before(before, done) } by {
+        same_number_before(before, boxes, done)
+      }
     } else if boxes[at].folders.last() is some(folder) {
       last = folder.number
     }
@@ -111,6 +183,8 @@ fn first_frozen(boxes: [Box], from: Size) -> Number? {
   claim every number: Number {
     numbers.is_below(number, result) == is_below_frozen(number, boxes, from)
   }
+
+  claim every whole: Int { has_room(whole, result) == is_whole_free(whole, boxes, from) }
 
   for at in from..boxes.size {
     if boxes[at].stage is :published and boxes[at].folders.first() is some(folder) {
@@ -127,11 +201,21 @@ fn run_on(edit folders: List<Folder>, after: Number, limit: Number?) -> Number {
   claim has_same_folders(old folders, folders) and rises(folders)
   claim after <= result and numbers.is_below(result, limit)
   claim every folder in folders { after < folder.number and folder.number <= result }
+  claim result == (folders.last()?.number else after)
+  claim every place, folder in folders {
+    previous = if place == 0 { after } else { folders[place - 1].number }
+    follows(previous, folder.number, has_room(previous.whole + 1, limit))
+  }
 
   var last = after
   for at in 0..folders.size {
     invariant after <= last and numbers.is_below(last, limit)
     invariant every folder in folders[..at] { after < folder.number and folder.number <= last }
+    invariant last == if at == 0 { after } else { folders[at - 1].number }
+    invariant every place in 0..at {
+      previous = if place == 0 { after } else { folders[place - 1].number }
+      follows(previous, folders[place].number, has_room(previous.whole + 1, limit))
+    }
 
     last = last.next(limit)
     folders[at].number = last
@@ -144,6 +228,7 @@ fn insert_folder(edit boxes: List<Box>, at: Size, place: Size, id: Int) {
   proved require is_in_order(boxes) and at < boxes.size and place <= boxes[at].folders.size
   proved require has_distinct_ids(boxes) and not has_folder(boxes, id)
   claim is_in_order(boxes) and has_distinct_ids(boxes) and boxes.size == (old boxes).size
+  claim runs_on(boxes)
   claim boxes[at].id == (old boxes)[at].id and boxes[at].label == (old boxes)[at].label
   claim boxes[at].stage == (old boxes)[at].stage and has_received(boxes[at], id)
   claim every other, box in old boxes { other == at or differs_only_in_numbers(box, boxes[other]) }
