@@ -1,6 +1,6 @@
 // A series' boxes and folders in shelf order, and every change that can be made to them. Nothing
 // here knows about requests or tables.
-part shelf_ids, shelf_lemmas, shelf_numbering
+part shelf_ids, shelf_lemmas, shelf_numbering, shelf_places
 
 import error
 import ./numbers { Number }
@@ -31,6 +31,22 @@ pub type Shelf { user: User, pub readonly boxes: List<Box> }
     every box in old @boxes {
       if box.stage is :published { @boxes.any(later => is_still_citable(box, later)) }
     }
+  }
+  // A change that's refused changes nothing.
+  claim every method {
+    if fails { @boxes == old @boxes }
+  }
+  // No other change loses, gains or reorders a box's folders.
+  claim every method except [add_folder, remove_folder, move_folder] {
+    every box in old @boxes {
+      box.folders.is_empty()
+        or @boxes.any(later => later.id == box.id and has_same_folders(box.folders, later.folders))
+    }
+  }
+  // No other change loses, gains, relabels or reorders the boxes.
+  claim every method except [add_box, remove_box, move_box] {
+    @boxes.size == (old @boxes).size
+      and every at, box in old @boxes { @boxes[at].id == box.id and @boxes[at].label == box.label }
   }
   // A volunteer can only claim an unprocessed box, and then edit its folders or give it up.
   claim every method {
@@ -67,6 +83,13 @@ pub fn Shelf.new(take user: User, take boxes: List<Box>) -> Shelf {
 
 // Puts an empty box in front of the box `before`, or else at the end.
 pub fn Shelf.add_box(edit self, id: Int, label: Str, before: Int?) {
+  claim if succeeds { box_ids(@boxes) == put_in(box_ids(old @boxes), id, before) }
+  claim if succeeds {
+    every box in @boxes {
+      if box.id == id { box == Box { id, label } } else { (old @boxes).has(box) }
+    }
+  }
+
   @user.check_is_archivist()
   at = place_for_box(@boxes, before)
   if @boxes.any(box => box.label == label) {
@@ -83,6 +106,8 @@ pub fn Shelf.add_box(edit self, id: Int, label: Str, before: Int?) {
 }
 
 pub fn Shelf.remove_box(edit self, id: Int) {
+  claim if succeeds { @boxes == (old @boxes).filter(box => box.id != id) }
+
   @user.check_is_archivist()
   at = find_box(@boxes, id)
   @boxes[at].check_not_published()
@@ -96,14 +121,30 @@ pub fn Shelf.remove_box(edit self, id: Int) {
 
 // Puts an unpublished box in front of the box `before`, or else at the end.
 pub fn Shelf.move_box(edit self, id: Int, before: Int?) {
+  claim if succeeds {
+    ids = box_ids(old @boxes)
+    box_ids(@boxes) == if before == id { ids } else { put_in(taken_out(ids, id), id, before) }
+  }
+
+  claim every box in old @boxes { @boxes.any(later => differs_only_in_numbers(box, later)) }
+
   @user.check_is_archivist()
   from = find_box(@boxes, id)
   @boxes[from].check_not_published()
   to = place_for_box(@boxes, before)
 
+  proof moved_within(box_ids(@boxes), from, before, to)
+  place = if to > from { to - 1 } else { to }
+  spec rest = box_ids(@boxes).without(from)
   box = @boxes.remove(from)
-  @boxes.insert(if to > from { to - 1 } else { to }, box)
+  prove has_distinct_ids(@boxes)
+  @boxes.insert(place, box)
+  prove has_distinct_ids(@boxes)
+  prove box_ids(@boxes) == rest[..place] + [id] + rest[place..]
+  spec moved = @boxes
+  prove every earlier in old @boxes { moved.has(earlier) }
   renumber(edit @boxes)
+  prove box_ids(@boxes) == box_ids(moved)
 }
 
 // Claiming a box that's already one's own changes nothing.
@@ -157,6 +198,13 @@ pub fn Shelf.publish_box(edit self, id: Int) {
 // Puts a new folder in front of the folder `before`, or else at the end of the box.
 pub fn Shelf.add_folder(edit self, id: Int, box_id: Int, before: Int?) {
   claim if succeeds {
+    every at, box in old @boxes {
+      ids = folder_ids(box)
+      folder_ids(@boxes[at]) == if box.id == box_id { put_in(ids, id, before) } else { ids }
+    }
+  }
+
+  claim if succeeds {
     @boxes.any(box => box.id == box_id and has_received(box, id))
   }
 
@@ -179,9 +227,14 @@ spec fn has_received(box: Box, id: Int) -> Bool {
 }
 
 pub fn Shelf.remove_folder(edit self, id: Int) {
+  claim if succeeds {
+    every at, box in old @boxes { folder_ids(@boxes[at]) == taken_out(folder_ids(box), id) }
+  }
+
   (at, place) = find_folder(@boxes, id)
   @user.check_may_edit(@boxes[at])
   @boxes[at].check_not_published()
+  proof folder_taken_out(@boxes, at, place)
   _ = @boxes[at].folders.remove(place)
   renumber(edit @boxes)
 }
@@ -189,6 +242,20 @@ pub fn Shelf.remove_folder(edit self, id: Int) {
 // Takes a folder from an unpublished box, and puts it where `add_folder` would. The user has to be
 // able to edit both boxes.
 pub fn Shelf.move_folder(edit self, id: Int, box_id: Int, before: Int?) {
+  claim if succeeds {
+    every at, box in old @boxes {
+      rest = taken_out(folder_ids(box), id)
+      folder_ids(@boxes[at])
+        == if before == id {
+          folder_ids(box)
+        } else if box.id == box_id {
+          put_in(rest, id, before)
+        } else {
+          rest
+        }
+    }
+  }
+
   claim if succeeds {
     @boxes.any(box => box.id == box_id and has_received(box, id))
   }
@@ -204,7 +271,15 @@ pub fn Shelf.move_folder(edit self, id: Int, box_id: Int, before: Int?) {
   @user.check_may_edit(@boxes[to])
   place = place_for_folder(@boxes[to], before)
 
+  proof folder_taken_out(@boxes, from, from_place)
+  proof if to == from {
+    moved_within(folder_ids(@boxes[to]), from_place, before, place)
+  } else {
+    put_in_at(folder_ids(@boxes[to]), id, before, place)
+  }
+
   _ = @boxes[from].folders.remove(from_place)
+  prove folder_ids(@boxes[from]) == folder_ids((old @boxes)[from]).without(from_place)
   insert_folder(
     edit @boxes,
     to,
@@ -256,6 +331,12 @@ fn place_for_box(boxes: [Box], before: Int?) -> Int {
 
 // Returns the place of the folder's box on the shelf, and the folder's place in that box.
 fn find_folder(boxes: [Box], id: Int) -> (Int, Int) {
+  claim if succeeds {
+    0 <= result.0 < boxes.size
+      and 0 <= result.1 < boxes[result.0].folders.size
+      and boxes[result.0].folders[result.1].id == id
+  }
+
   for at, box in boxes {
     if box.folders.find_where(folder => folder.id == id) is some(place) { return (at, place) }
   }

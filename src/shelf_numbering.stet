@@ -229,6 +229,8 @@ fn insert_folder(edit boxes: List<Box>, at: Size, place: Size, id: Int) {
   proved require has_distinct_ids(boxes) and not has_folder(boxes, id)
   claim is_in_order(boxes) and has_distinct_ids(boxes) and boxes.size == (old boxes).size
   claim runs_on(boxes)
+  claim folder_ids(boxes[at])
+    == folder_ids((old boxes)[at])[..place] + [id] + folder_ids((old boxes)[at])[place..]
   claim boxes[at].id == (old boxes)[at].id and boxes[at].label == (old boxes)[at].label
   claim boxes[at].stage == (old boxes)[at].stage and has_received(boxes[at], id)
   claim every other, box in old boxes { other == at or differs_only_in_numbers(box, boxes[other]) }
