@@ -27,13 +27,24 @@ fn send(client: TestClient, action: Action, label: Str) -> Reply {
   }
 }
 
-fn seen_by(client: TestClient) -> List<SeenBox> {
+// `people` has the id of each Who.
+fn seen_by(client: TestClient, people: [Text]) -> List<SeenBox> {
   listed = client.get("/series/1/boxes")
   List.filled_by(listed.int_at("items.size"), at => {
     id = listed.int_at("items.{at}.id")
     page = client.get("/boxes/{id}/folders")
     SeenBox {
       id,
+      state: match listed.text_at("items.{at}.status") {
+        "unprocessed" => :free
+        "claimed" => {
+          claimant = listed.text_at("items.{at}.claimant")
+          :held(model.Who.all[people.find(claimant) else panic("nobody else acts")])
+        }
+        "in_review" => :handed_in
+        "published" => :frozen
+        else => panic("there's no other status")
+      },
       folders: List.filled_by(
         page.int_at("items.size"),
         place => (page.int_at("items.{place}.id"), page.text_at("items.{place}.number")),
@@ -49,6 +60,8 @@ test "the server agrees with the model" (steps: Steps) {
   with_server(() => {
     archivist = signed_in("archivist")
     clients = [archivist, volunteer(archivist, "ann"), volunteer(archivist, "bo")]
+    listed = archivist.get("/people")
+    people = List.filled_by(3, at => listed.text_at("items.{at}.id"))
     add_series(archivist, boxes: 0)
     var expected = Model()
     for turn, step in model.opening_steps() + steps {
@@ -61,7 +74,7 @@ test "the server agrees with the model" (steps: Steps) {
         expect reply.status() is 403 | 404 | 409
       }
 
-      expected.check(seen_by(archivist))
+      expected.check(seen_by(archivist, people))
     }
   })
 }

@@ -25,9 +25,9 @@ pub data Step { kind: Kind, volunteer: Who?, box: Pick, folder: Pick, place: Pic
 pub data Action { kind: Kind, who: Who, box_id: Int, folder_id: Int, before: Int? }
 
 // A box as the program shows it, with each folder's id and printed number.
-pub data SeenBox { id: Int, folders: List<(Int, Text)> }
+pub data SeenBox { id: Int, state: State, folders: List<(Int, Text)> }
 
-type State = free | held(Who) | handed_in | frozen
+pub type State = free | held(Who) | handed_in | frozen
 data ModelBox { id: Int, state: State = :free, folders: List<Int> = [] }
 
 pub type Model { boxes: List<ModelBox> = [], cited: Map<Int, Text> = Map() }
@@ -129,8 +129,8 @@ fn sort_key(printed: Str) -> (Int, Text) {
 
 // Call this after every action, allowed or not.
 pub fn Model.check(edit self, seen: [SeenBox]) {
-  expect seen.map(box => (box.id, box.folders.map(((id, _)) => id)))
-    == @boxes.map(box => (box.id, copy box.folders))
+  expect seen.map(box => (box.id, box.state, box.folders.map(((id, _)) => id)))
+    == @boxes.map(box => (box.id, box.state, copy box.folders))
 
   for at, box in seen {
     if @boxes[at].state != :frozen { continue }

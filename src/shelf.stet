@@ -48,6 +48,31 @@ pub type Shelf { user: User, pub readonly boxes: List<Box> }
     @boxes.size == (old @boxes).size
       and every at, box in old @boxes { @boxes[at].id == box.id and @boxes[at].label == box.label }
   }
+  // Not even the archivist passes a claim on, or makes one for someone else.
+  claim every method {
+    every later in @boxes {
+      if later.stage is :claimed(holder) {
+        any box in old @boxes {
+          box.id == later.id
+            and (box.stage == later.stage or (box.stage is :unprocessed and holder == @user.id))
+        }
+      }
+    }
+  }
+  // No other change ends a claim, or takes a box to another stage. These touch only the box that
+  // they name.
+  claim every method except [
+    claim_box,
+    release_box,
+    submit_box,
+    hand_over,
+    publish_box,
+    remove_box,
+  ] {
+    every box in old @boxes {
+      @boxes.any(later => later.id == box.id and later.stage == box.stage)
+    }
+  }
   // A volunteer can only claim an unprocessed box, and then edit its folders or give it up.
   claim every method {
     if not @user.is_archivist {
@@ -149,6 +174,10 @@ pub fn Shelf.move_box(edit self, id: Int, before: Int?) {
 
 // Claiming a box that's already one's own changes nothing.
 pub fn Shelf.claim_box(edit self, id: Int) {
+  claim if succeeds {
+    has_only_restaged(old @boxes, @boxes, id, :claimed(@user.id))
+  }
+
   // Not even the archivist takes a box straight from its claimant.
   claim every at, box in old @boxes { box.stage is :unprocessed or @boxes.get(at) == box }
   claim if succeeds {
@@ -165,13 +194,22 @@ pub fn Shelf.claim_box(edit self, id: Int) {
 }
 
 // Makes the box free for anyone to claim.
-pub fn Shelf.release_box(edit self, id: Int) { @hand_over(id, :unprocessed) }
+pub fn Shelf.release_box(edit self, id: Int) {
+  claim if succeeds { has_only_restaged(old @boxes, @boxes, id, :unprocessed) }
+
+  @hand_over(id, :unprocessed)
+}
 
 // Hands the box to the archivist for review, which ends the claim.
-pub fn Shelf.submit_box(edit self, id: Int) { @hand_over(id, :in_review) }
+pub fn Shelf.submit_box(edit self, id: Int) {
+  claim if succeeds { has_only_restaged(old @boxes, @boxes, id, :in_review) }
+
+  @hand_over(id, :in_review)
+}
 
 fn Shelf.hand_over(edit self, id: Int, take stage: Stage) {
   proved require stage is :unprocessed | :in_review
+  claim if succeeds { has_only_restaged(old @boxes, @boxes, id, stage) }
 
   at = find_box(@boxes, id)
   @user.check_may_edit(@boxes[at])
@@ -181,6 +219,7 @@ fn Shelf.hand_over(edit self, id: Int, take stage: Stage) {
 
 // Freezes the box's numbers as they stand, and ends any claim. It can't be undone.
 pub fn Shelf.publish_box(edit self, id: Int) {
+  claim if succeeds { has_only_restaged(old @boxes, @boxes, id, :published) }
   claim every at, box in old @boxes { @boxes.get(at)?.folders == box.folders }
   claim if succeeds {
     @user.is_archivist and @boxes.any(box => box.id == id and box.stage is :published)

@@ -257,6 +257,12 @@ fn check_against_model(steps: [Step]) {
 
     expected.check(shelf.boxes.map(box => SeenBox {
       id: box.id,
+      state: match box.stage {
+        :unprocessed => :free
+        :claimed(name) => :held(model.Who.from_name(name) else panic("nobody else acts"))
+        :in_review => :handed_in
+        :published => :frozen
+      },
       folders: box.folders.map(folder => (folder.id, "{folder.number}")),
     }))
   }

@@ -12,3 +12,10 @@ spec fn put_in(ids: [Int], id: Int, before: Int?) -> [Int] {
 }
 
 spec fn taken_out(ids: [Int], id: Int) -> [Int] { ids.filter(other => other != id) }
+
+// The box with this id is now at this stage, and nothing else is different.
+spec fn has_only_restaged(before: [Box], after: [Box], id: Int, stage: Stage) -> Bool {
+  after.size == before.size and every at, box in before {
+    after[at] == if box.id == id { Box { ..box, stage } } else { box }
+  }
+}
