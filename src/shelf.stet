@@ -101,6 +101,9 @@ spec fn is_respected(before: Box, after: Box, volunteer: Text) -> Bool {
 
 // Fails with 500 if the numbers are out of order, or an id is repeated.
 pub fn Shelf.new(take user: User, take boxes: List<Box>) -> Shelf {
+  claim succeeds == (is_in_order(boxes) and has_distinct_ids(boxes))
+  claim if succeeds { result.user == user and result.boxes == boxes }
+
   check_order(boxes)
   check_ids(boxes)
   Shelf { user, boxes }
@@ -108,6 +111,11 @@ pub fn Shelf.new(take user: User, take boxes: List<Box>) -> Shelf {
 
 // Puts an empty box in front of the box `before`, or else at the end.
 pub fn Shelf.add_box(edit self, id: Int, label: Str, before: Int?) {
+  claim succeeds
+    == (@user.is_archivist
+      and (old @boxes).size < 1_000
+      and is_place_among(box_ids(old @boxes), before)
+      and every box in old @boxes { box.id != id and box.label != label })
   claim if succeeds { box_ids(@boxes) == put_in(box_ids(old @boxes), id, before) }
   claim if succeeds {
     every box in @boxes {
@@ -131,6 +139,11 @@ pub fn Shelf.add_box(edit self, id: Int, label: Str, before: Int?) {
 }
 
 pub fn Shelf.remove_box(edit self, id: Int) {
+  claim succeeds
+    == (@user.is_archivist and any box in old @boxes {
+      box.id == id and box.stage is not :published and box.folders.is_empty()
+    })
+
   claim if succeeds { @boxes == (old @boxes).filter(box => box.id != id) }
 
   @user.check_is_archivist()
@@ -146,6 +159,10 @@ pub fn Shelf.remove_box(edit self, id: Int) {
 
 // Puts an unpublished box in front of the box `before`, or else at the end.
 pub fn Shelf.move_box(edit self, id: Int, before: Int?) {
+  claim succeeds
+    == (@user.is_archivist
+      and is_place_among(box_ids(old @boxes), before)
+      and any box in old @boxes { box.id == id and box.stage is not :published })
   claim if succeeds {
     ids = box_ids(old @boxes)
     box_ids(@boxes) == if before == id { ids } else { put_in(taken_out(ids, id), id, before) }
@@ -174,6 +191,10 @@ pub fn Shelf.move_box(edit self, id: Int, before: Int?) {
 
 // Claiming a box that's already one's own changes nothing.
 pub fn Shelf.claim_box(edit self, id: Int) {
+  claim succeeds == any box in old @boxes {
+    box.id == id and (box.stage is :unprocessed or box.stage == :claimed(@user.id))
+  }
+
   claim if succeeds {
     has_only_restaged(old @boxes, @boxes, id, :claimed(@user.id))
   }
@@ -195,6 +216,7 @@ pub fn Shelf.claim_box(edit self, id: Int) {
 
 // Makes the box free for anyone to claim.
 pub fn Shelf.release_box(edit self, id: Int) {
+  claim succeeds == can_hand_over(old @boxes, @user, id)
   claim if succeeds { has_only_restaged(old @boxes, @boxes, id, :unprocessed) }
 
   @hand_over(id, :unprocessed)
@@ -202,6 +224,7 @@ pub fn Shelf.release_box(edit self, id: Int) {
 
 // Hands the box to the archivist for review, which ends the claim.
 pub fn Shelf.submit_box(edit self, id: Int) {
+  claim succeeds == can_hand_over(old @boxes, @user, id)
   claim if succeeds { has_only_restaged(old @boxes, @boxes, id, :in_review) }
 
   @hand_over(id, :in_review)
@@ -209,6 +232,7 @@ pub fn Shelf.submit_box(edit self, id: Int) {
 
 fn Shelf.hand_over(edit self, id: Int, take stage: Stage) {
   proved require stage is :unprocessed | :in_review
+  claim succeeds == can_hand_over(old @boxes, @user, id)
   claim if succeeds { has_only_restaged(old @boxes, @boxes, id, stage) }
 
   at = find_box(@boxes, id)
@@ -219,6 +243,8 @@ fn Shelf.hand_over(edit self, id: Int, take stage: Stage) {
 
 // Freezes the box's numbers as they stand, and ends any claim. It can't be undone.
 pub fn Shelf.publish_box(edit self, id: Int) {
+  claim succeeds
+    == (@user.is_archivist and (old @boxes).any(box => box.id == id and not box.folders.is_empty()))
   claim if succeeds { has_only_restaged(old @boxes, @boxes, id, :published) }
   claim every at, box in old @boxes { @boxes.get(at)?.folders == box.folders }
   claim if succeeds {
@@ -236,6 +262,10 @@ pub fn Shelf.publish_box(edit self, id: Int) {
 
 // Puts a new folder in front of the folder `before`, or else at the end of the box.
 pub fn Shelf.add_folder(edit self, id: Int, box_id: Int, before: Int?) {
+  claim succeeds
+    == (can_put_in(old @boxes, @user, box_id, before)
+      and not has_folder(old @boxes, id)
+      and (old @boxes).sum(box => box.folders.size) < 10_000)
   claim if succeeds {
     every at, box in old @boxes {
       ids = folder_ids(box)
@@ -266,6 +296,7 @@ spec fn has_received(box: Box, id: Int) -> Bool {
 }
 
 pub fn Shelf.remove_folder(edit self, id: Int) {
+  claim succeeds == can_take_out(old @boxes, @user, id)
   claim if succeeds {
     every at, box in old @boxes { folder_ids(@boxes[at]) == taken_out(folder_ids(box), id) }
   }
@@ -281,6 +312,8 @@ pub fn Shelf.remove_folder(edit self, id: Int) {
 // Takes a folder from an unpublished box, and puts it where `add_folder` would. The user has to be
 // able to edit both boxes.
 pub fn Shelf.move_folder(edit self, id: Int, box_id: Int, before: Int?) {
+  claim succeeds
+    == (can_take_out(old @boxes, @user, id) and can_put_in(old @boxes, @user, box_id, before))
   claim if succeeds {
     every at, box in old @boxes {
       rest = taken_out(folder_ids(box), id)
@@ -329,6 +362,7 @@ pub fn Shelf.move_folder(edit self, id: Int, box_id: Int, before: Int?) {
 
 // Fails unless the user may change this folder's title, dates and notes, which are kept elsewhere.
 pub fn Shelf.check_may_describe(self, id: Int) {
+  claim succeeds == any box in @boxes { folder_ids(box).has(id) and is_editor(@user, box) }
   claim if succeeds and not @user.is_archivist {
     any box in @boxes {
       box.stage == :claimed(@user.id) and box.folders.any(folder => folder.id == id)
@@ -370,6 +404,7 @@ fn place_for_box(boxes: [Box], before: Int?) -> Int {
 
 // Returns the place of the folder's box on the shelf, and the folder's place in that box.
 fn find_folder(boxes: [Box], id: Int) -> (Int, Int) {
+  claim succeeds == has_folder(boxes, id)
   claim if succeeds {
     0 <= result.0 < boxes.size
       and 0 <= result.1 < boxes[result.0].folders.size

@@ -120,16 +120,19 @@ pub proof fn unpublished_series_counts_from_one(boxes: [Box], at: Int, place: In
 
 // Tests boxes that come from outside, in one pass.
 fn check_order(boxes: [Box]) {
-  claim if succeeds { is_in_order(boxes) }
+  claim succeeds == is_in_order(boxes)
 
   var last = numbers.start()
   for at, box in boxes {
     invariant is_in_order(boxes[..at]) and ends_by(boxes[..at], last) and numbers.start() <= last
+    invariant last == numbers.start()
+      or any earlier in boxes[..at] { earlier.folders.any(folder => folder.number == last) }
 
     spec first = last
     for place, folder in box.folders {
       invariant rises(box.folders[..place]) and first <= last
       invariant every done in box.folders[..place] { first < done.number and done.number <= last }
+      invariant last == if place == 0 { first } else { box.folders[place - 1].number }
 
       if folder.number <= last {
         fail error.other("folder {folder.id} is numbered out of order")

@@ -1,4 +1,5 @@
-// The terms in which the Shelf's claims say where boxes and folders end up.
+// The terms in which the Shelf's claims say which changes are allowed, and where boxes and folders
+// end up.
 part of shelf
 
 spec fn box_ids(boxes: [Box]) -> [Int] { boxes.map(box => box.id) }
@@ -17,5 +18,32 @@ spec fn taken_out(ids: [Int], id: Int) -> [Int] { ids.filter(other => other != i
 spec fn has_only_restaged(before: [Box], after: [Box], id: Int, stage: Stage) -> Bool {
   after.size == before.size and every at, box in before {
     after[at] == if box.id == id { Box { ..box, stage } } else { box }
+  }
+}
+
+spec fn is_editor(user: User, box: Box) -> Bool {
+  user.is_archivist or (box.stage is :claimed(claimant) and claimant == user.id)
+}
+
+// It's the end, or in front of one of these ids.
+spec fn is_place_among(ids: [Int], before: Int?) -> Bool {
+  if before is some(id) { ids.has(id) } else { true }
+}
+
+spec fn can_put_in(boxes: [Box], user: User, box_id: Int, before: Int?) -> Bool {
+  any box in boxes {
+    box.id == box_id and is_editor(user, box) and is_place_among(folder_ids(box), before)
+  }
+}
+
+spec fn can_take_out(boxes: [Box], user: User, id: Int) -> Bool {
+  any box in boxes {
+    folder_ids(box).has(id) and is_editor(user, box) and box.stage is not :published
+  }
+}
+
+spec fn can_hand_over(boxes: [Box], user: User, id: Int) -> Bool {
+  any box in boxes {
+    box.id == id and is_editor(user, box) and box.stage is not :published
   }
 }
