@@ -10,7 +10,8 @@ import server/verbs { Verbs }
 import ./access { BoxRows }
 import ./accounts { user_of }
 import ./series
-import ./shelving { Status, change_around_box }
+import ./shelf_rows { Status }
+import ./shelving { change_around_box }
 
 pub fn add_routes(edit router: http.Router<Text>) {
   router.query("GET /series/:id/boxes", list_boxes)

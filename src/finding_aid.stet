@@ -8,7 +8,7 @@ import server/sheets
 import server/verbs { Verbs }
 import ./access
 import ./folders { Listing }
-import ./shelving { Status }
+import ./shelf_rows { Status }
 
 pub fn add_routes(edit router: http.Router<Text>) {
   router.read("GET /series/:id/folders.csv", download)

@@ -2,7 +2,7 @@
 part of shelf
 
 // No two boxes have the same id, and nor do any two folders.
-spec fn has_distinct_ids(boxes: [Box]) -> Bool {
+pub spec fn has_distinct_ids(boxes: [Box]) -> Bool {
   (every a in 0..boxes.size, b in 0..boxes.size { a == b or boxes[a].id != boxes[b].id })
     and every a in 0..boxes.size, b in 0..boxes.size {
       every i in 0..boxes[a].folders.size, j in 0..boxes[b].folders.size {
@@ -11,7 +11,7 @@ spec fn has_distinct_ids(boxes: [Box]) -> Bool {
     }
 }
 
-spec fn has_folder(boxes: [Box], id: Int) -> Bool {
+pub spec fn has_folder(boxes: [Box], id: Int) -> Bool {
   any box in boxes { box.folders.any(folder => folder.id == id) }
 }
 

@@ -3,28 +3,16 @@
 //
 // A folder's description has a table of its own, so that a renumbering doesn't load all the text.
 import error
-import json { Json }
-import sql { Row }
 import server/db { Tx }
 import server/db_group
 import ./access
 import ./descriptions { Description }
-import ./numbers { Number }
-import ./shelf { Box, Folder, Shelf, Stage, User }
+import ./shelf { Shelf, User }
+import ./shelf_rows { Rows }
 
-// A Stage without its claimant, as it's stored and sent.
-pub type Status = unprocessed | claimed | in_review | published
-pub Status is Json
-pub Status is Row
-
-data BoxRow is Row { position: Int, label: Text, status: Status, claimant: Text? }
-data FolderRow is Row { box_id: Int, number: Number }
-
-data Rows { boxes: Map<Int, BoxRow> = Map(), folders: Map<Int, FolderRow> = Map() }
-
-fn Rows.tables(edit self, edit tables: db_group.Tables) {
-  tables.rows("box (series_id, id)", edit @boxes)
-  tables.rows("folder (series_id, id)", edit @folders)
+fn list_tables(edit rows: Rows, edit tables: db_group.Tables) {
+  tables.rows("box (series_id, id)", edit rows.boxes)
+  tables.rows("folder (series_id, id)", edit rows.folders)
 }
 
 // Saves only the rows that differ afterward. If `change` fails, nothing is saved.
@@ -39,7 +27,7 @@ pub fn change_shelf(
     edit tx,
     db_group.key(["{series_id}"]),
     Rows {},
-    Rows.tables,
+    list_tables,
     _ => true,
     rows => {
       var opened = Shelf(user, rows.to_boxes())
@@ -103,51 +91,4 @@ fn save_description(edit tx: Tx, folder_id: Int, description: Description) {
     on conflict (folder_id) do update set title = excluded.title,
       date_from = excluded.date_from, date_to = excluded.date_to, notes = excluded.notes
     """)
-}
-
-// A box's folders are in the order of their numbers.
-fn Rows.to_boxes(self) -> List<Box> {
-  var contents = Map<Int, List<Folder>>()
-  for id, row in @folders {
-    contents.get_or_insert(row.box_id, []).push(Folder { id, number: row.number })
-  }
-
-  @boxes.entry_list().sorted_by(entry => entry.value.position).map(entry => {
-    var folders = contents.swap_remove(entry.key) else []
-    folders.sort_with((a, b) => a.number < b.number)
-    Box { id: entry.key, label: entry.value.label, stage: entry.value.stage(), folders }
-  })
-}
-
-fn Rows.of(boxes: [Box]) -> Rows {
-  var rows = Rows {}
-  for position, box in boxes {
-    rows.boxes[box.id] = BoxRow.of(box, position)
-    for folder in box.folders {
-      rows.folders[folder.id] = FolderRow { box_id: box.id, number: folder.number }
-    }
-  }
-
-  rows
-}
-
-fn BoxRow.stage(self) -> Stage {
-  match @status {
-    :unprocessed => :unprocessed
-    :claimed => :claimed(@claimant else panic("a constraint gives each claimed box a claimant"))
-    :in_review => :in_review
-    :published => :published
-  }
-}
-
-fn BoxRow.of(box: Box, position: Int) -> BoxRow {
-  status: Status = match box.stage {
-    :unprocessed => :unprocessed
-    :claimed(_) => :claimed
-    :in_review => :in_review
-    :published => :published
-  }
-
-  claimant: Text? = if box.stage is :claimed(id) { id } else { none }
-  BoxRow { position, label: box.label, status, claimant }
 }

@@ -1,0 +1,206 @@
+// Turns a series' rows into its boxes and back. Nothing here reaches the database.
+import error
+import json { Json }
+import sql { Row }
+import ./numbers { Number }
+import ./shelf { Box, Folder, Stage }
+
+// A Stage without its claimant, as it's stored and sent.
+pub type Status = unprocessed | claimed | in_review | published
+pub Status is Json
+pub Status is Row
+
+pub data BoxRow { position: Int, label: Text, status: Status, claimant: Text? }
+pub BoxRow is Row
+
+pub data FolderRow { box_id: Int, number: Number }
+pub FolderRow is Row
+
+pub data Rows { boxes: Map<Int, BoxRow> = Map(), folders: Map<Int, FolderRow> = Map() }
+
+// The rows have just these boxes, in this order, and just their folders.
+spec fn stores(rows: Rows, boxes: [Box]) -> Bool {
+  stores_boxes(rows.boxes, boxes) and stores_folders(rows.folders, boxes)
+}
+
+spec fn stores_boxes(rows: Map<Int, BoxRow>, boxes: [Box]) -> Bool {
+  (every box in boxes { rows.get(box.id) is some(row) and is_row_of(row, box) })
+    and (every id: Int {
+      if rows.has(id) { boxes.any(box => box.id == id) }
+    })
+    and every a in 0..boxes.size, b in a + 1..boxes.size {
+      rows[boxes[a].id].position <= rows[boxes[b].id].position
+    }
+}
+
+spec fn is_row_of(row: BoxRow, box: Box) -> Bool {
+  row.label == box.label and match box.stage {
+    :unprocessed => row.status is :unprocessed
+    :claimed(id) => row.status is :claimed and row.claimant == id
+    :in_review => row.status is :in_review
+    :published => row.status is :published
+  }
+}
+
+spec fn stores_folders(rows: Map<Int, FolderRow>, boxes: [Box]) -> Bool {
+  (every box in boxes {
+    every folder in box.folders {
+      rows.get(folder.id) == FolderRow { box_id: box.id, number: folder.number }
+    }
+  })
+    and every id: Int {
+      if rows.has(id) { shelf.has_folder(boxes, id) }
+    }
+}
+
+// The folders are just those that the rows put in this box.
+spec fn are_filed_in(folders: [Folder], box_id: Int, rows: Map<Int, FolderRow>) -> Bool {
+  (every folder in folders {
+    rows.get(folder.id) == FolderRow { box_id, number: folder.number }
+  })
+    and every id: Int {
+      if rows.get(id)?.box_id == box_id { folders.any(folder => folder.id == id) }
+    }
+}
+
+// A box's folders are in the order of their numbers.
+pub fn Rows.to_boxes(self) -> List<Box> {
+  claim succeeds == every _, row in @folders { @boxes.has(row.box_id) }
+  claim if succeeds { stores(self, result) }
+
+  // A foreign key rules this out. Such a folder would be deleted when the rows were saved.
+  if @folders.any((_, row) => not @boxes.has(row.box_id)) {
+    fail error.other("a folder's box isn't in its series")
+  }
+
+  contents = folders_by_box(@folders)
+  entries = @boxes.entry_list().sorted_by(entry => entry.value.position)
+  var boxes = List<Box>()
+  for at, entry in entries {
+    invariant boxes.size == at
+    invariant every done in 0..at {
+      boxes[done].id == entries[done].key
+        and is_row_of(entries[done].value, boxes[done])
+        and are_filed_in(boxes[done].folders, boxes[done].id, @folders)
+    }
+
+    var folders = copy contents.get(entry.key) else []
+    folders.sort_with((a, b) => a.number < b.number)
+    boxes.push(Box { id: entry.key, label: entry.value.label, stage: entry.value.stage(), folders })
+  }
+
+  boxes
+}
+
+fn folders_by_box(rows: Map<Int, FolderRow>) -> Map<Int, List<Folder>> {
+  claim every box_id: Int { are_filed_in(result.get(box_id) else [], box_id, rows) }
+
+  var contents = Map<Int, List<Folder>>()
+  for id, row in rows {
+    invariant every box_id: Int {
+      every folder in (contents.get(box_id) else []) {
+        not _rest.has(folder.id)
+          and rows.get(folder.id) == FolderRow { box_id, number: folder.number }
+      }
+    }
+
+    invariant every done: Int {
+      if rows.get(done) is some(filed) and not _rest.has(done) {
+        (contents.get(filed.box_id) else []).any(folder => folder.id == done)
+      }
+    }
+
+    contents.get_or_insert(row.box_id, []).push(Folder { id, number: row.number })
+  }
+
+  contents
+}
+
+pub fn Rows.of(boxes: [Box]) -> Rows {
+  proved require shelf.has_distinct_ids(boxes)
+  claim stores(result, boxes)
+  claim every at, box in boxes { result.boxes.get(box.id)?.position == at }
+
+  Rows { boxes: box_rows(boxes), folders: folder_rows(boxes) }
+}
+
+fn box_rows(boxes: [Box]) -> Map<Int, BoxRow> {
+  proved require shelf.has_distinct_ids(boxes)
+  claim stores_boxes(result, boxes)
+  claim every at, box in boxes { result.get(box.id)?.position == at }
+
+  var rows = Map<Int, BoxRow>()
+  for position, box in boxes {
+    invariant every at in 0..position {
+      rows.get(boxes[at].id) is some(row) and row.position == at and is_row_of(row, boxes[at])
+    }
+
+    invariant every id: Int {
+      if rows.has(id) { boxes.any(saved => saved.id == id) }
+    }
+
+    rows[box.id] = BoxRow.of(box, position)
+  }
+
+  rows
+}
+
+fn folder_rows(boxes: [Box]) -> Map<Int, FolderRow> {
+  proved require shelf.has_distinct_ids(boxes)
+  claim stores_folders(result, boxes)
+
+  var rows = Map<Int, FolderRow>()
+  for at, box in boxes {
+    invariant every done in 0..at {
+      every folder in boxes[done].folders {
+        rows.get(folder.id) == FolderRow { box_id: boxes[done].id, number: folder.number }
+      }
+    }
+
+    invariant every id: Int {
+      if rows.has(id) { shelf.has_folder(boxes, id) }
+    }
+
+    for place, folder in box.folders {
+      invariant every done in 0..at {
+        every saved in boxes[done].folders {
+          rows.get(saved.id) == FolderRow { box_id: boxes[done].id, number: saved.number }
+        }
+      }
+
+      invariant every done in 0..place {
+        rows.get(box.folders[done].id)
+          == FolderRow { box_id: box.id, number: box.folders[done].number }
+      }
+
+      invariant every id: Int {
+        if rows.has(id) { shelf.has_folder(boxes, id) }
+      }
+
+      rows[folder.id] = FolderRow { box_id: box.id, number: folder.number }
+    }
+  }
+
+  rows
+}
+
+fn BoxRow.stage(self) -> Stage {
+  match @status {
+    :unprocessed => :unprocessed
+    :claimed => :claimed(@claimant else panic("a constraint gives each claimed box a claimant"))
+    :in_review => :in_review
+    :published => :published
+  }
+}
+
+fn BoxRow.of(box: Box, position: Int) -> BoxRow {
+  status: Status = match box.stage {
+    :unprocessed => :unprocessed
+    :claimed(_) => :claimed
+    :in_review => :in_review
+    :published => :published
+  }
+
+  claimant: Text? = if box.stage is :claimed(id) { id } else { none }
+  BoxRow { position, label: box.label, status, claimant }
+}
