@@ -2,7 +2,7 @@
 part of shelf
 
 // Along the shelf the numbers only go up, so none is repeated.
-spec fn is_in_order(boxes: [Box]) -> Bool {
+pub spec fn is_in_order(boxes: [Box]) -> Bool {
   (every box in boxes { rises(box.folders) })
     and every a in 0..boxes.size, b in a + 1..boxes.size { precedes(boxes[a], boxes[b]) }
 }

@@ -1,4 +1,6 @@
 // Turns a series' rows into its boxes and back. Nothing here reaches the database.
+part shelf_rows_lemmas
+
 import error
 import json { Json }
 import sql { Row }
@@ -53,6 +55,15 @@ spec fn stores_folders(rows: Map<Int, FolderRow>, boxes: [Box]) -> Bool {
     }
 }
 
+// No row has been loaded twice, and each box's folders are sorted.
+spec fn is_as_loaded(boxes: [Box]) -> Bool {
+  boxes.all_distinct(box => box.id) and every box in boxes { is_listed_once_in_order(box.folders) }
+}
+
+spec fn is_listed_once_in_order(folders: [Folder]) -> Bool {
+  folders.all_distinct(folder => folder.id) and folders.sorted((a, b) => a.number < b.number)
+}
+
 // The folders are just those that the rows put in this box.
 spec fn are_filed_in(folders: [Folder], box_id: Int, rows: Map<Int, FolderRow>) -> Bool {
   (every folder in folders {
@@ -66,7 +77,7 @@ spec fn are_filed_in(folders: [Folder], box_id: Int, rows: Map<Int, FolderRow>) 
 // A box's folders are in the order of their numbers.
 pub fn Rows.to_boxes(self) -> List<Box> {
   claim succeeds == every _, row in @folders { @boxes.has(row.box_id) }
-  claim if succeeds { stores(self, result) }
+  claim if succeeds { stores(self, result) and is_as_loaded(result) }
 
   // A foreign key rules this out. Such a folder would be deleted when the rows were saved.
   if @folders.any((_, row) => not @boxes.has(row.box_id)) {
@@ -77,7 +88,7 @@ pub fn Rows.to_boxes(self) -> List<Box> {
   entries = @boxes.entry_list().sorted_by(entry => entry.value.position)
   var boxes = List<Box>()
   for at, entry in entries {
-    invariant boxes.size == at
+    invariant boxes.size == at and every box in boxes { is_listed_once_in_order(box.folders) }
     invariant every done in 0..at {
       boxes[done].id == entries[done].key
         and is_row_of(entries[done].value, boxes[done])
@@ -94,9 +105,16 @@ pub fn Rows.to_boxes(self) -> List<Box> {
 
 fn folders_by_box(rows: Map<Int, FolderRow>) -> Map<Int, List<Folder>> {
   claim every box_id: Int { are_filed_in(result.get(box_id) else [], box_id, rows) }
+  claim every box_id: Int {
+    (result.get(box_id) else []).all_distinct(folder => folder.id)
+  }
 
   var contents = Map<Int, List<Folder>>()
   for id, row in rows {
+    invariant every box_id: Int {
+      (contents.get(box_id) else []).all_distinct(folder => folder.id)
+    }
+
     invariant every box_id: Int {
       every folder in (contents.get(box_id) else []) {
         not _rest.has(folder.id)
@@ -122,6 +140,19 @@ pub fn Rows.of(boxes: [Box]) -> Rows {
   claim every at, box in boxes { result.boxes.get(box.id)?.position == at }
 
   Rows { boxes: box_rows(boxes), folders: folder_rows(boxes) }
+}
+
+// The next change starts from just the boxes that this one saved, whatever order the database
+// returns their rows in.
+pub proof fn saved_series_loads_unchanged(boxes: [Box], stored: Rows) {
+  require shelf.is_in_order(boxes), shelf.has_distinct_ids(boxes), stored == Rows.of(boxes)
+  claim every _, row in stored.folders { stored.boxes.has(row.box_id) }
+  claim if stored.to_boxes() returns loaded { loaded == boxes }
+
+  prove stores(stored, boxes)
+  prove every at, box in boxes { stored.boxes.get(box.id)?.position == at }
+
+  if stored.to_boxes() returns loaded { same_series(stored, boxes, loaded) }
 }
 
 fn box_rows(boxes: [Box]) -> Map<Int, BoxRow> {

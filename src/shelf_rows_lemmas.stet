@@ -1,0 +1,45 @@
+// Steps in the proofs about a series' rows.
+part of shelf_rows
+
+proof fn same_series(rows: Rows, saved: [Box], loaded: [Box]) {
+  require stores(rows, saved), stores(rows, loaded)
+  require shelf.is_in_order(saved), shelf.has_distinct_ids(saved), is_as_loaded(loaded)
+  require every at, box in saved { rows.boxes.get(box.id)?.position == at }
+  claim loaded == saved
+
+  same_boxes(rows.boxes, saved, loaded)
+  prove every at in 0..saved.size { loaded[at].folders == saved[at].folders } by {
+    same_folders(rows.folders, saved, loaded, at)
+  }
+
+  prove every at in 0..saved.size { loaded[at] == saved[at] }
+}
+
+proof fn same_boxes(rows: Map<Int, BoxRow>, saved: [Box], loaded: [Box]) {
+  require stores_boxes(rows, saved), stores_boxes(rows, loaded), loaded.all_distinct(box => box.id)
+  require every at, box in saved { rows.get(box.id)?.position == at }
+  claim loaded.size == saved.size and every at in 0..saved.size { loaded[at].id == saved[at].id }
+
+  (saved_ids, loaded_ids) = (saved.map(box => box.id), loaded.map(box => box.id))
+  prove every id in saved_ids { loaded_ids.has(id) }
+  prove every id in loaded_ids { saved_ids.has(id) }
+  same_members_sorted(
+    saved_ids,
+    loaded_ids,
+    (a, b) => (rows.get(a)?.position else 0) < (rows.get(b)?.position else 0),
+  )
+  prove every at in 0..saved.size { loaded_ids[at] == saved_ids[at] }
+}
+
+proof fn same_folders(rows: Map<Int, FolderRow>, saved: [Box], loaded: [Box], at: Int) {
+  require stores_folders(rows, saved), stores_folders(rows, loaded)
+  require shelf.is_in_order(saved), shelf.has_distinct_ids(saved), is_as_loaded(loaded)
+  require 0 <= at < saved.size and at < loaded.size and loaded[at].id == saved[at].id
+  claim loaded[at].folders == saved[at].folders
+
+  (before, after) = (saved[at].folders, loaded[at].folders)
+  prove every folder in before { after.has(folder) }
+  prove every folder in after { before.has(folder) }
+  prove after.strictly_sorted((a, b) => a.number < b.number)
+  same_members_sorted(before, after, (a, b) => a.number < b.number)
+}
