@@ -27,11 +27,7 @@ pub type Shelf { user: User, pub readonly boxes: List<Box> }
     if runs_on(old @boxes) { runs_on(@boxes) }
   }
   // A cited number always leads to the same folder in the same box.
-  claim every method {
-    every box in old @boxes {
-      if box.stage is :published { @boxes.any(later => is_still_citable(box, later)) }
-    }
-  }
+  claim every method { keeps_published(old @boxes, @boxes) }
   // A change that's refused changes nothing.
   claim every method {
     if fails { @boxes == old @boxes }
@@ -49,16 +45,7 @@ pub type Shelf { user: User, pub readonly boxes: List<Box> }
       and every at, box in old @boxes { @boxes[at].id == box.id and @boxes[at].label == box.label }
   }
   // Not even the archivist passes a claim on, or makes one for someone else.
-  claim every method {
-    every later in @boxes {
-      if later.stage is :claimed(holder) {
-        any box in old @boxes {
-          box.id == later.id
-            and (box.stage == later.stage or (box.stage is :unprocessed and holder == @user.id))
-        }
-      }
-    }
-  }
+  claim every method { passes_no_claim_on(old @boxes, @boxes, @user.id) }
   // No other change ends a claim, or takes a box to another stage. These touch only the box that
   // they name.
   claim every method except [
@@ -75,11 +62,29 @@ pub type Shelf { user: User, pub readonly boxes: List<Box> }
   }
   // A volunteer can only claim an unprocessed box, and then edit its folders or give it up.
   claim every method {
-    if not @user.is_archivist {
-      @boxes.size == (old @boxes).size
-        and every at, box in old @boxes { is_respected(box, @boxes[at], @user.id) }
+    @user.is_archivist or respects_boxes(old @boxes, @boxes, @user.id)
+  }
+
+pub spec fn keeps_published(before: [Box], after: [Box]) -> Bool {
+  every box in before {
+    if box.stage is :published { after.any(later => is_still_citable(box, later)) }
+  }
+}
+
+pub spec fn passes_no_claim_on(before: [Box], after: [Box], actor: Text) -> Bool {
+  every later in after {
+    if later.stage is :claimed(holder) {
+      any box in before {
+        box.id == later.id
+          and (box.stage == later.stage or (box.stage is :unprocessed and holder == actor))
+      }
     }
   }
+}
+
+pub spec fn respects_boxes(before: [Box], after: [Box], volunteer: Text) -> Bool {
+  after.size == before.size and every at, box in before { is_respected(box, after[at], volunteer) }
+}
 
 spec fn is_still_citable(before: Box, after: Box) -> Bool {
   after.id == before.id

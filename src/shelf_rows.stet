@@ -5,7 +5,7 @@ import error
 import json { Json }
 import sql { Row }
 import ./numbers { Number }
-import ./shelf { Box, Folder, Stage }
+import ./shelf { Box, Folder, Shelf, Stage, User }
 
 // A Stage without its claimant, as it's stored and sent.
 pub type Status = unprocessed | claimed | in_review | published
@@ -19,6 +19,52 @@ pub data FolderRow { box_id: Int, number: Number }
 pub FolderRow is Row
 
 pub data Rows { boxes: Map<Int, BoxRow> = Map(), folders: Map<Int, FolderRow> = Map() }
+
+// Opens the series as this user, and puts back what `change` leaves. These claims are proved for
+// each closure that the program passes, so they also catch one that swaps in another Shelf.
+pub fn Rows.change_as(edit self, user: User, change: pure fn(edit Shelf) fails error.Error) {
+  // A published box stays so, and its folders' rows never change.
+  claim every id, row in old @boxes {
+    if row.status is :published {
+      @boxes.get(id) is some(later) and later.status is :published and later.label == row.label
+    }
+  }
+
+  claim every id, row in old @folders {
+    if (old @boxes).get(row.box_id)?.status is some(:published) { @folders.get(id) == row }
+  }
+
+  // A claimed box never goes straight to another claimant, and a volunteer can't end another's
+  // claim.
+  claim every id, row in old @boxes {
+    if row.holder() is some(claimant) {
+      later = @boxes.get(id)?.holder()
+      later == claimant or (later is none and (user.is_archivist or user.id == claimant))
+    }
+  }
+
+  // A volunteer takes no folder out of a box that isn't theirs, and puts none into one.
+  claim every id: Int, box_id: Int {
+    if not user.is_archivist and (old @boxes).get(box_id)?.holder() != user.id {
+      (@folders.get(id)?.box_id == box_id) == ((old @folders).get(id)?.box_id == box_id)
+    }
+  }
+
+  spec before = self
+  var opened = Shelf(user, @to_boxes())
+  spec boxes = opened.boxes
+  change(edit opened)
+  self = Rows.of(opened.boxes)
+  proof published_rows_stay(before, boxes, self, opened.boxes)
+  proof claims_stay(before, boxes, self, opened.boxes, user)
+  proof if not user.is_archivist {
+    others_folders_stay(before, boxes, self, opened.boxes, user.id)
+  }
+}
+
+spec fn BoxRow.holder(self) -> Text? {
+  if @status is :claimed { @claimant } else { none }
+}
 
 // The rows have just these boxes, in this order, and just their folders.
 spec fn stores(rows: Rows, boxes: [Box]) -> Bool {

@@ -43,3 +43,50 @@ proof fn same_folders(rows: Map<Int, FolderRow>, saved: [Box], loaded: [Box], at
   prove after.strictly_sorted((a, b) => a.number < b.number)
   same_members_sorted(before, after, (a, b) => a.number < b.number)
 }
+
+proof fn published_rows_stay(rows: Rows, boxes: [Box], later_rows: Rows, later_boxes: [Box]) {
+  require stores(rows, boxes),
+    stores(later_rows, later_boxes),
+    shelf.keeps_published(boxes, later_boxes)
+  claim every id, row in rows.boxes {
+    if row.status is :published {
+      later_rows.boxes.get(id) is some(later)
+        and later.status is :published
+        and later.label == row.label
+    }
+  }
+
+  claim every id, row in rows.folders {
+    if rows.boxes.get(row.box_id)?.status is some(:published) { later_rows.folders.get(id) == row }
+  }
+}
+
+proof fn claims_stay(rows: Rows, boxes: [Box], later_rows: Rows, later_boxes: [Box], user: User) {
+  require stores(rows, boxes),
+    stores(later_rows, later_boxes),
+    shelf.passes_no_claim_on(boxes, later_boxes, user.id)
+  require user.is_archivist or shelf.respects_boxes(boxes, later_boxes, user.id)
+  claim every id, row in rows.boxes {
+    if row.holder() is some(claimant) {
+      later = later_rows.boxes.get(id)?.holder()
+      later == claimant or (later is none and (user.is_archivist or user.id == claimant))
+    }
+  }
+}
+
+proof fn others_folders_stay(
+  rows: Rows,
+  boxes: [Box],
+  later_rows: Rows,
+  later_boxes: [Box],
+  volunteer: Text,
+) {
+  require stores(rows, boxes),
+    stores(later_rows, later_boxes),
+    shelf.respects_boxes(boxes, later_boxes, volunteer)
+  claim every id: Int, box_id: Int {
+    if rows.boxes.get(box_id)?.holder() != volunteer {
+      (later_rows.folders.get(id)?.box_id == box_id) == (rows.folders.get(id)?.box_id == box_id)
+    }
+  }
+}

@@ -29,11 +29,7 @@ pub fn change_shelf(
     Rows {},
     list_tables,
     _ => true,
-    rows => {
-      var opened = Shelf(user, rows.to_boxes())
-      change(edit opened)
-      rows = Rows.of(opened.boxes)
-    },
+    rows => rows.change_as(user, change),
   )
 }
 
