@@ -7,3 +7,5 @@ limits src/main.stet
   only src/access may use server/tables
   only src/shelving may use src/access.descriptions_to_edit
   only src/shelving may use db.unchecked  // to load and save a whole series
+  only src/shelving may use src/shelf_rows.Rows.change_as
+  only src/shelf_rows may use src/shelf.Shelf.new  // so that each Shelf is one that was stored

@@ -8,6 +8,7 @@ import server/db { Db }
 import server/http
 import server/session
 import server/session_sql
+import ./access
 import ./accounts
 import ./boxes
 import ./code_mail
@@ -15,6 +16,24 @@ import ./database
 import ./finding_aid
 import ./folders
 import ./series
+import ./shelf
+import ./shelving
+
+// A series is only ever opened as the person who sent the request.
+claim before shelving.change_shelf(_, _, user, _) inside db.change {
+  any accounts.user_of(_) returned caller { caller == user }
+}
+
+// A description is saved only for a folder that the caller has just added, or has been found to be
+// an editor of, in the same transaction.
+claim before shelving.save_description(_, folder_id, _) inside db.change {
+  shelf.Shelf.check_may_describe(_, folder_id) returned _
+    or shelf.Shelf.add_folder(_, folder_id, _, _) returned _
+}
+
+// Nothing else writes descriptions, boxes or folders.
+claim never uses access.descriptions_to_edit except [shelving.save_description]
+claim never uses db.unchecked except [shelving.change_shelf]
 
 fn add_routes(edit router: http.Router<Text>) {
   accounts.add_routes(edit router)
