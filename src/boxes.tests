@@ -1,3 +1,4 @@
+import sim
 import tasks
 import server/scenarios
 import ./scene { add_series, signed_in, volunteer, with_server }
@@ -40,8 +41,9 @@ test "a box is claimed, released and handed in" {
   })
 }
 
-test "when three volunteers claim a box at once, exactly one gets it" {
-  set_time_limit(120s)
+// With a seed, the gate tries about 200 orders. Without one it stops after a few.
+test "when three volunteers claim a box at once, exactly one gets it" (_order: sim.Seed) {
+  set_time_limit(5m)
   with_server(() => {
     archivist = signed_in("archivist")
     volunteers = ["ann", "bo", "cy"].map(name => volunteer(archivist, name))

@@ -1,3 +1,4 @@
+import sim
 import tasks
 import server/scenarios
 import ./scene { add_folders, add_series, folder_list, signed_in, volunteer, with_server }
@@ -80,8 +81,9 @@ test "only the claimant and the archivist edit a box's folders" {
   })
 }
 
-test "volunteers who type at the same time get numbers that run on" {
-  set_time_limit(120s)
+// With a seed, the gate tries about 200 orders. Without one it stops after a few.
+test "volunteers who type at the same time get numbers that run on" (_order: sim.Seed) {
+  set_time_limit(5m)
   with_server(() => {
     archivist = signed_in("archivist")
     volunteers = ["ann", "bo", "cy"].map(name => volunteer(archivist, name))

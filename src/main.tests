@@ -1,5 +1,6 @@
 // Tests of the whole server.
 import json
+import sim
 import tasks
 import server/scenarios { Reply, TestClient, anonymous }
 import server/test_db
@@ -79,8 +80,11 @@ test "the server agrees with the model" (steps: Steps) {
   })
 }
 
-test "the numbers in a box freeze as they stood, when it's published amid other people's typing" {
-  set_time_limit(120s)
+// With a seed, the gate tries about 200 orders. Without one it stops after a few.
+test "the numbers in a box freeze as they stood, when it's published amid other people's typing" (
+  _order: sim.Seed,
+) {
+  set_time_limit(5m)
   with_server(() => {
     archivist = signed_in("archivist")
     (ann, bo) = (volunteer(archivist, "ann"), volunteer(archivist, "bo"))
