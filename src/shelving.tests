@@ -1,0 +1,161 @@
+// Races between transactions. These start no server and sign nobody in, so a run is short, and the
+// gate can try many mixes of changes.
+import fake_net
+import sim
+import tasks
+import server/db { Schema }
+import server/test_db
+import ./database
+import ./numbers { Number }
+import ./shelf { Box, Folder }
+
+// Box 1 is Ann's, box 2 is Bo's and has folder 1, and box 3 is unprocessed.
+const seed = db.step(
+  "seed",
+  """
+    insert into st_member (id, name, login_name, stamp)
+    select id, id, id, '' from unnest(array['ann', 'bo', 'cy']) id;
+    insert into series (title) values ('Mill papers');
+    insert into box (series_id, position, label, status, claimant)
+    values (1, 0, '1', 'claimed', 'ann'), (1, 1, '2', 'claimed', 'bo'), (1, 2, '3', 'unprocessed', null);
+    insert into folder (series_id, box_id, whole, suffix) values (1, 2, 1, '');
+    insert into description (folder_id, title, notes) values (1, 'Maps', '')
+    """,
+)
+
+with fake_net.Network = test_db.network(),
+  Net = fake_net.FakeNet {},
+  test_db.TestDb = test_db.new(database.Migrations.steps + [seed])
+
+fn seeded_boxes() -> List<Box> {
+  maps = Folder { id: 1, number: Number { whole: 1 } }
+  [
+    Box { id: 1, label: "1", stage: :claimed("ann") },
+    Box { id: 2, label: "2", stage: :claimed("bo"), folders: [maps] },
+    Box { id: 3, label: "3" },
+  ]
+}
+
+fn user(id: Str) -> User { User { id, is_archivist: id == "archivist" } }
+
+// Most of these get in each other's way.
+table Change             | who: Str {
+  claim_third_as_ann     | "ann"
+  claim_third_as_cy      | "cy"
+  claim_second           | "cy"
+  add_to_first           | "ann"
+  add_to_second          | "bo"
+  add_to_front_of_second | "archivist"
+  remove_maps            | "bo"
+  move_maps              | "archivist"
+  release_second         | "archivist"
+  publish_second         | "archivist"
+  move_second            | "archivist"
+  remove_third           | "archivist"
+}
+
+fn Change.apply(self, edit shelf: Shelf, new_id: Int) {
+  match self {
+    :claim_third_as_ann | :claim_third_as_cy => shelf.claim_box(3)
+    :claim_second => shelf.claim_box(2)
+    :add_to_first => shelf.add_folder(new_id, 1, none)
+    :add_to_second => shelf.add_folder(new_id, 2, none)
+    :add_to_front_of_second => shelf.add_folder(new_id, 2, 1)
+    :remove_maps => shelf.remove_folder(1)
+    :move_maps => shelf.move_folder(1, 3, none)
+    :release_second => shelf.release_box(2)
+    :publish_second => shelf.publish_box(2)
+    :move_second => shelf.move_box(2, 1)
+    :remove_third => shelf.remove_box(3)
+  }
+}
+
+fn status_of(work: fn() fails error.Error) -> Int {
+  work() catch e { return e.status }
+  200
+}
+
+// Returns each change's status, and the rows that they leave, when they take turns in this order.
+fn in_turn(changes: [Change], order: [Int]) -> (List<Int>, Rows) {
+  var rows = Rows.of(seeded_boxes()), statuses = List.filled(changes.size, 0)
+  for at in order {
+    statuses[at] = status_of(
+      () => rows.change_as(user(changes[at].who), shelf => changes[at].apply(edit shelf, 10 + at))
+    )
+  }
+
+  (statuses, rows)
+}
+
+fn stored_rows() -> Rows {
+  db.transaction(
+    tx => db_group.update(edit tx, db_group.key(["1"]), Rows {}, list_tables, _ => true, _ => {}).1
+  )
+}
+
+test "any three changes at once end as they would have one after another" (
+  changes: [Change; 3],
+  _order: sim.Seed,
+) {
+  set_time_limit(5m)
+  test_db.connect(
+    db.all_read_committed(),
+    connection => with db.Pool = db.new_pool(), db.Db = connection {
+      statuses = simulate(
+        only: [],
+        () => tasks.map_index(3, at => status_of(() => db.transaction(tx => {
+          change_shelf(
+            edit tx,
+            1,
+            user(changes[at].who),
+            shelf => changes[at].apply(edit shelf, 10 + at),
+          )
+        }))),
+      )
+
+      outcome = (statuses, stored_rows())
+      orders = [[0, 1, 2], [0, 2, 1], [1, 0, 2], [1, 2, 0], [2, 0, 1], [2, 1, 0]]
+      expect orders.any(order => in_turn(changes, order) == outcome)
+    },
+  )
+}
+
+fn title_of_maps() -> Text? {
+  db.one<Text>("select title from {access.descriptions()} where folder_id = 1")
+}
+
+test "a volunteer's correction never lands after their box has been taken from them" (
+  _order: sim.Seed,
+) {
+  set_time_limit(5m)
+  ending = each(Change.release_second, :publish_second)
+  test_db.connect(
+    db.all_read_committed(),
+    connection => with db.Pool = db.new_pool(), db.Db = connection {
+      (status, reviewed) = simulate(
+        only: [],
+        () => tasks.all(
+          () => status_of(
+            () => db.transaction(tx => describe_folder(edit tx, 1, user("bo"), Description {
+              title: "Plans",
+            }))
+          ),
+          () => {
+            db.transaction(
+              tx => change_shelf(
+                edit tx,
+                1,
+                user("archivist"),
+                shelf => ending.apply(edit shelf, 0),
+              )
+            )
+            title_of_maps()
+          },
+        ),
+      )
+
+      expect title_of_maps() == reviewed
+      expect (status == 200 and reviewed == "Plans") or (status == 403 and reviewed == "Maps")
+    },
+  )
+}
