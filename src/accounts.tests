@@ -1,4 +1,7 @@
-import server/scenarios { anonymous, checkpoint, consistently, move_clock }
+import sim
+import tasks
+import server/scenarios { TestClient, anonymous, checkpoint, consistently, move_clock }
+import server/two_worlds
 import ./scene {
   address_of, choose_password, mailed_code, signed_in, try_login, volunteer, with_server,
 }
@@ -84,5 +87,103 @@ test "a disabled volunteer is shut out until they're enabled" {
     again = signed_in("ann")
     expect again.post("/logout", "").status() == 204
     expect again.post("/logout", "").status() == 401
+  })
+}
+
+fn invitation(archivist: TestClient, name: Str) -> Text {
+  mailed_code(name, () => {
+    expect archivist.post("/people", address_of(name)).status() == 201
+  })
+}
+
+test "an invitation lets nobody in until it's used, and ends when it's replaced or a week old" {
+  with_server(() => {
+    archivist = signed_in("archivist")
+    replaced = invitation(archivist, "ann")
+    expect try_login("ann", "ann's password").status() == 401
+    current = invitation(archivist, "ann")
+    late = invitation(archivist, "bo")
+    expect choose_password(replaced, "ann's password").status() == 403
+
+    move_clock(167h)
+    expect choose_password(current, "ann's password").status() == 204
+    expect try_login("ann", "ann's password").json_at("is_archivist") == "false"
+    move_clock(2h)
+    expect choose_password(late, "bo's password").status() == 403
+    expect try_login("bo", "bo's password").status() == 401
+  })
+}
+
+test "a code changes only its own mailbox's password, and asking for one locks nobody out" {
+  with_server(() => {
+    archivist = signed_in("archivist")
+    (_, bo) = (volunteer(archivist, "ann"), volunteer(archivist, "bo"))
+    code = mailed_code("ann", () => ask_for_code("ann"))
+    _ = mailed_code("bo", () => ask_for_code("bo"))
+    expect choose_password(code, "a new password").status() == 204
+
+    for name in ["bo", "archivist"] {
+      expect try_login(name, "a new password").status() == 401
+      expect try_login(name, "{name}'s password").status() == 200
+    }
+
+    expect bo.get("/series").status() == 200
+  })
+}
+
+test "nobody is mailed a second code within ten minutes of an unused one" {
+  with_server(() => {
+    _ = mailed_code("archivist", () => ask_for_code("archivist"))
+    since = checkpoint()
+    move_clock(9m)
+    ask_for_code("archivist")
+    expect consistently(10s, () => since.outgoing_calls("MAIL").is_empty())
+    move_clock(1m)
+    _ = mailed_code("archivist", () => ask_for_code("archivist"))
+  })
+}
+
+test "a disabled volunteer can't get back in with a code" {
+  with_server(() => {
+    archivist = signed_in("archivist")
+    _ = volunteer(archivist, "ann")
+    code = mailed_code("ann", () => ask_for_code("ann"))
+    id = archivist.get("/people").text_at("items.1.id")
+    expect archivist.post("/people/{id}/disable", "").status() == 204
+    expect choose_password(code, "a new password").status() == 403
+
+    move_clock(11m)
+    since = checkpoint()
+    ask_for_code("ann")
+    expect consistently(10s, () => since.outgoing_calls("MAIL").is_empty())
+  })
+}
+
+test "when a code is used twice at once, only one password is set" (_order: sim.Seed) {
+  set_time_limit(5m)
+  with_server(() => {
+    code = mailed_code("archivist", () => ask_for_code("archivist"))
+    passwords = ["the first password", "the second password"]
+    replies = simulate(only: [], () => tasks.map_index(2, i => choose_password(code, passwords[i])))
+    expect replies.map(reply => reply.status()).sorted() == [204, 403]
+    for i, reply in replies {
+      expect try_login("archivist", passwords[i]).status()
+        == if reply.status() == 204 { 200 } else { 401 }
+    }
+  })
+}
+
+test "only the archivist can tell whether an address has been invited" {
+  set_time_limit(5m)
+  two_worlds.run(with_server, worlds => {
+    archivist = signed_in("archivist")
+    bo = volunteer(archivist, "bo")
+    _ = worlds.secretly(
+      owner: archivist,
+      outsiders: [bo, anonymous()],
+      () => archivist.post("/people", address_of("ann")),
+    )
+    _ = anonymous().post("/forgot-password", address_of("ann"))
+    _ = try_login("ann", "a wrong password")
   })
 }
