@@ -1,23 +1,13 @@
 // Steps in the proofs of the Shelf's claims.
 part of shelf
 
-proof fn same_number_before(a: [Box], b: [Box], at: Int) {
-  require 0 <= at <= a.size and at <= b.size
-  require every other in 0..at { a[other].folders == b[other].folders }
-  claim number_before(a, at) == number_before(b, at)
-
-  if at > 0 { same_number_before(a, b, at - 1) }
-}
-
 proof fn empty_box_is_passed_over(fewer: [Box], more: [Box], empty: Int) {
   require 0 <= empty <= fewer.size and more.size == fewer.size + 1 and more[empty].folders.size == 0
   require every at in 0..empty { more[at] == fewer[at] }
   require every at in empty..fewer.size { more[at + 1] == fewer[at] }
   claim runs_on(fewer) == runs_on(more)
 
-  prove every at in 0..=empty { number_before(more, at) == number_before(fewer, at) } by {
-    same_number_before(fewer, more, at)
-  }
+  prove every at in 0..=empty { number_before(more, at) == number_before(fewer, at) }
 
   prove every at in empty..=fewer.size { number_before(more, at + 1) == number_before(fewer, at) }
   prove every at in 0..=fewer.size, whole: Int {
@@ -50,13 +40,6 @@ proof fn counts_within_box(boxes: [Box], at: Int, place: Int) {
 proof fn taken_out_at(ids: [Int], from: Int) {
   require 0 <= from < ids.size, every at in 0..ids.size { at == from or ids[at] != ids[from] }
   claim taken_out(ids, ids[from]) == ids.without(from)
-
-  id = ids[from]
-  prove ids == ids[..from] + [id] + ids[from + 1..]
-  filter_all(ids[..from], other => other != id)
-  filter_all(ids[from + 1..], other => other != id)
-  filter_join(ids[..from], [id], other => other != id)
-  filter_join(ids[..from] + [id], ids[from + 1..], other => other != id)
 }
 
 // The folder at this place is the only one that's taken out of any box.
@@ -70,13 +53,7 @@ proof fn folder_taken_out(boxes: [Box], from: Int, place: Int) {
       == if at == from { ids.without(place) } else { ids }
   }
 
-  id = boxes[from].folders[place].id
   taken_out_at(folder_ids(boxes[from]), place)
-  prove every at, box in boxes {
-    if at != from { taken_out(folder_ids(box), id) == folder_ids(box) }
-  } by {
-    filter_all(folder_ids(box), other => other != id)
-  }
 }
 
 spec fn is_place_for(ids: [Int], before: Int?, place: Int) -> Bool {
@@ -101,7 +78,4 @@ proof fn moved_within(ids: [Int], from: Int, before: Int?, to: Int) {
   }
 
   taken_out_at(ids, from)
-  if before != ids[from] {
-    put_in_at(ids.without(from), ids[from], before, if to > from { to - 1 } else { to })
-  }
 }

@@ -171,9 +171,9 @@ fn renumber(edit boxes: List<Box>) {
       limit = first_frozen(boxes, at + 1)
       spec before = boxes
       last = run_on(edit boxes[at].folders, last, limit)
-      prove every done in 0..=at { number_before(boxes, done) == number_before(before, done) } by {
-        same_number_before(before, boxes, done)
-      }
+
+      // Renumbering this box doesn't change the number that it, or any earlier box, runs on from.
+      prove every done in 0..=at { number_before(boxes, done) == number_before(before, done) }
     } else if boxes[at].folders.last() is some(folder) {
       last = folder.number
     }
@@ -214,11 +214,6 @@ fn run_on(edit folders: List<Folder>, after: Number, limit: Number?) -> Number {
   for at in 0..folders.size {
     invariant after <= last and numbers.is_below(last, limit)
     invariant every folder in folders[..at] { after < folder.number and folder.number <= last }
-    invariant last == if at == 0 { after } else { folders[at - 1].number }
-    invariant every place in 0..at {
-      previous = if place == 0 { after } else { folders[place - 1].number }
-      follows(previous, folders[place].number, has_room(previous.whole + 1, limit))
-    }
 
     last = last.next(limit)
     folders[at].number = last

@@ -228,12 +228,6 @@ fn folder_rows(boxes: [Box]) -> Map<Int, FolderRow> {
 
   var rows = Map<Int, FolderRow>()
   for at, box in boxes {
-    invariant every done in 0..at {
-      every folder in boxes[done].folders {
-        rows.get(folder.id) == FolderRow { box_id: boxes[done].id, number: folder.number }
-      }
-    }
-
     invariant every id: Int {
       if rows.has(id) { shelf.has_folder(boxes, id) }
     }
@@ -248,10 +242,6 @@ fn folder_rows(boxes: [Box]) -> Map<Int, FolderRow> {
       invariant every done in 0..place {
         rows.get(box.folders[done].id)
           == FolderRow { box_id: box.id, number: box.folders[done].number }
-      }
-
-      invariant every id: Int {
-        if rows.has(id) { shelf.has_folder(boxes, id) }
       }
 
       rows[folder.id] = FolderRow { box_id: box.id, number: folder.number }

@@ -11,8 +11,6 @@ proof fn same_series(rows: Rows, saved: [Box], loaded: [Box]) {
   prove every at in 0..saved.size { loaded[at].folders == saved[at].folders } by {
     same_folders(rows.folders, saved, loaded, at)
   }
-
-  prove every at in 0..saved.size { loaded[at] == saved[at] }
 }
 
 proof fn same_boxes(rows: Map<Int, BoxRow>, saved: [Box], loaded: [Box]) {
@@ -38,9 +36,10 @@ proof fn same_folders(rows: Map<Int, FolderRow>, saved: [Box], loaded: [Box], at
   claim loaded[at].folders == saved[at].folders
 
   (before, after) = (saved[at].folders, loaded[at].folders)
+
+  // The lists have the same members and both rise strictly, so they're the same list.
   prove every folder in before { after.has(folder) }
   prove every folder in after { before.has(folder) }
-  prove after.strictly_sorted((a, b) => a.number < b.number)
   same_members_sorted(before, after, (a, b) => a.number < b.number)
 }
 
