@@ -32,7 +32,15 @@ pub type Shelf { user: User, pub readonly boxes: List<Box> }
   claim every method {
     if fails { @boxes == old @boxes }
   }
-  // No other change loses, gains or reorders a box's folders.
+  // No other change puts a folder in a box.
+  claim every method except [add_folder, move_folder] {
+    every later in @boxes {
+      every folder in later.folders {
+        (old @boxes).any(box => box.id == later.id and box.folders.any(had => had.id == folder.id))
+      }
+    }
+  }
+  // No other change loses or reorders a box's folders.
   claim every method except [add_folder, remove_folder, move_folder] {
     every box in old @boxes {
       box.folders.is_empty()
