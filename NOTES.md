@@ -26,6 +26,7 @@
 6. Only I and the archivist can change the folders of a box that I've claimed, and only the
    archivist those of any other box.
 7. Only people whom the archivist invited get in, and only my own mailbox can reset my password.
+8. No two boxes share an id, and nor do two folders, so a new one never overwrites an old one.
 
 ## Other rules
 
@@ -35,11 +36,13 @@
 - An unpublished folder's number can change whenever its series does. Its id never changes.
 - The archivist may publish any box that has a folder, whether or not it was handed in.
 - To send a box back from review, the archivist releases it, and a volunteer claims it again.
+- The archivist may delete an empty box even if it's claimed, which ends that claim.
 - A volunteer may hold several boxes, and a claim doesn't expire. A disabled volunteer's boxes stay
   claimed until the archivist releases them.
 - Claiming one's own box again, or publishing a published one, succeeds and changes nothing.
 - A box's label is the archivist's to choose, is unique in its series, and doesn't follow its place
   on the shelf.
+- Only the archivist can find out whether an address has been invited.
 - Setting a password with a code ends all of that person's sessions. Nobody is mailed a new reset
   code within ten minutes of an unused one.
 - The spreadsheet puts a `'` in front of text that a spreadsheet would run or convert, such as the

@@ -75,28 +75,57 @@ A box's editors are its claimant and the archivist. `dates` is `{from, to}`, and
 
 ## What's proved, and what's only tested
 
-These are proved of every change to a series, as it's worked out in memory (src/shelf.stet):
+**Proved of every change to a series,** as it's worked out in memory (src/shelf.stet):
 
 - A published box stays published under its label, and each of its folders stays in it with the
   same number.
-- Folder numbers strictly increase along the shelf, so none is repeated.
+- Folder numbers strictly increase along the shelf, so none is repeated. No two boxes share an id,
+  and nor do two folders.
 - A folder that's added or moved to a published box gets a suffixed number.
-- A claim never takes a box that isn't unprocessed. A volunteer can't publish a box, or end someone
-  else's claim.
-- A volunteer can't add, delete or reorder the folders of a box that they haven't claimed, or pass
-  the check for changing their descriptions.
+- Numbers run on across the whole series. Each unpublished folder has the next whole number after
+  the folder before it, and takes a suffix only if a published number leaves no room for that. So
+  until a box is published, they count 1, 2, 3. A change keeps this true, but it isn't checked of a
+  series whose rows were numbered by hand.
+- A box or a folder goes just where it was sent. The others stay where they were, in order.
+- A claim is made only on an unprocessed box, and only for the person who asks. Not even the
+  archivist can pass one on. It ends only when that box is released, handed in, published or
+  deleted, and a volunteer can't end someone else's.
+- A volunteer can't publish a box. Nor can they add, delete or reorder the folders of a box that
+  they haven't claimed, or pass the check for changing their descriptions.
+- A change is accepted whenever the routes' table and the limits in NOTES.md allow it, and any new
+  id is unused. One that's refused changes nothing.
 
-It's also proved that the number that follows another is the next whole one, unless that would reach
-the limit that it's given, and otherwise a suffixed one between the two (src/numbers.stet).
+**Proved of the rows** that are loaded and saved (src/shelf_rows.stet):
 
-The rest is only tested:
+- Turning rows into boxes, or boxes into rows, loses nothing and invents nothing. Rows that were
+  saved load as the same boxes, in whatever order they come back.
+- No route changes or deletes the row of a published folder, or hands a claimed box straight to
+  another claimant. None lets a volunteer end another's claim, or put a folder into or take one out
+  of a box that isn't theirs.
 
-- That allowed changes are accepted, that a folder goes where it was sent and no unpublished one is
-  lost, and that numbers run on across a whole series. Generated sequences of changes are compared
-  with a plain model of the spec, both in memory and through the server.
-- Loading and saving a series, telling who the caller is, and the locking that makes simultaneous
-  claims and edits take turns.
-- Sign-in, invitations, password recovery, dates and the spreadsheet.
+**Proved of every route** (src/main.stet):
 
-At run time, a series' order is checked each time it's loaded for a change. The database also
-refuses a repeated number, and any change to a published folder's number or box.
+- A series is changed only as the user that `accounts.user_of` gave in that transaction.
+- A description is saved only after the caller has added that folder, or passed the check for
+  changing it, in the same transaction. The compiler checks that no other code writes descriptions,
+  boxes or folders.
+
+**Where the proofs stop.** They're about calls that return, so they don't rule out a panic, which
+fails that request and rolls it back. They don't see what a SQL statement does, and they take the
+libraries on trust. So these are only tested:
+
+- That a route passes on the ids that it was sent, finds the right series, and stores the
+  description as it was typed, and that lists and the spreadsheet show what's stored. Generated
+  sequences of requests are compared with a plain model of the spec.
+- Reading and writing the rows, and the lock that makes simultaneous changes take turns. The gate
+  tries each race in about 200 orders, and generated mixes of three changes at once.
+- That a retried request is done once. The gate tries about two thirds of the possible faults.
+- Telling who the caller is and whether they're the archivist, and which routes each may call.
+- Sign-in, invitations and password recovery, and that only the archivist can find out whether an
+  address has been invited. The time that a reply takes isn't compared.
+- Dates, and which letters a suffix gets.
+
+**Checked at run time.** Each time a series is loaded for a change, its numbers have to be in order,
+its ids distinct and each folder in one of its boxes. A new box's or folder's id has to be unused.
+Otherwise the request gets a 500. The database also refuses a repeated number, and any change to a
+published folder's number or box.
