@@ -92,8 +92,8 @@ A box's editors are its claimant and the archivist. `dates` is `{from, to}`, and
   deleted, and a volunteer can't end someone else's.
 - A volunteer can't publish a box. Nor can they add, delete or reorder the folders of a box that
   they haven't claimed, or pass the check for changing their descriptions.
-- A change is accepted whenever the routes' table and the limits in NOTES.md allow it, and any new
-  id is unused. One that's refused changes nothing.
+- A change is accepted whenever the routes' table and NOTES.md allow it, and any new id is
+  unused. One that's refused changes nothing.
 
 **Proved of the rows** that are loaded and saved (src/shelf_rows.stet):
 
@@ -107,8 +107,9 @@ A box's editors are its claimant and the archivist. `dates` is `{from, to}`, and
 
 - A series is changed only as the user that `accounts.user_of` gave in that transaction.
 - A description is saved only after the caller has added that folder, or passed the check for
-  changing it, in the same transaction. The compiler checks that no other code writes descriptions,
-  boxes or folders.
+  changing it, in the same transaction.
+- Those are the only ways to write boxes, folders or descriptions, as long as src/access.stet gives
+  out no other. The compiler checks that nothing else uses the ones that it has.
 
 **Where the proofs stop.** They're about calls that return, so they don't rule out a panic, which
 fails that request and rolls it back. They don't see what a SQL statement does, and they take the
