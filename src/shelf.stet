@@ -272,10 +272,7 @@ pub fn Shelf.publish_box(edit self, id: Int) {
 
   @boxes[at].stage = :published
 
-  // Every folder still runs on from the same number. Without this, the proof takes a long search.
-  prove every other in 0..=@boxes.size {
-    number_before(@boxes, other) == number_before(old @boxes, other)
-  }
+  proof publishing_takes_no_room(old @boxes, @boxes, at)
 }
 
 // Puts a new folder in front of the folder `before`, or else at the end of the box.

@@ -16,6 +16,30 @@ proof fn empty_box_is_passed_over(fewer: [Box], more: [Box], empty: Int) {
   }
 }
 
+// A whole number that an earlier folder has is already below those that are being published.
+proof fn publishing_takes_no_room(before: [Box], after: [Box], published: Int) {
+  require is_in_order(before) and after.size == before.size
+  require every at in 0..before.size {
+    after[at].folders == before[at].folders
+      and (after[at].stage is :published) == (at == published or before[at].stage is :published)
+  }
+
+  claim if runs_on(before) { runs_on(after) }
+
+  prove every at in 0..=before.size { number_before(after, at) == number_before(before, at) }
+  prove every at in 0..before.size, whole: Int {
+    if is_whole_free(whole, after, at + 1) { is_whole_free(whole, before, at + 1) }
+  }
+
+  prove every at, box in before {
+    every folder in box.folders {
+      if is_whole_free(folder.number.whole, before, at + 1) {
+        is_whole_free(folder.number.whole, after, at + 1)
+      }
+    }
+  }
+}
+
 proof fn counts_up_to_box(boxes: [Box], at: Int) {
   require runs_on(boxes), every box in boxes { box.stage is not :published }
   require 0 <= at <= boxes.size
