@@ -124,7 +124,7 @@ libraries on trust. So these are only tested:
 - Telling who the caller is and whether they're the archivist, and which routes each may call.
 - Sign-in, invitations and password recovery, and that only the archivist can find out whether an
   address has been invited. The time that a reply takes isn't compared.
-- Dates, and which letters a suffix gets.
+- Dates, and which of the suffixed numbers that fit a place is chosen.
 
 **Checked at run time.** Each time a series is loaded for a change, its numbers have to be in order,
 its ids distinct and each folder in one of its boxes. A new box's or folder's id has to be unused.

@@ -54,7 +54,10 @@ pub fn Number.next_suffixed(self, limit: Number?) -> Number {
 // Returns the highest whole number below this one, which is 47 for both 48 and 47a.
 pub fn Number.whole_below(self) -> Number {
   proved require start() < self
-  claim result < self
+  claim result < self and result.suffix == ""
+  claim every other: Number {
+    if other.suffix == "" and other < self { other <= result }
+  }
 
   Number { whole: if @suffix == "" { @whole - 1 } else { @whole } }
 }
