@@ -26,11 +26,6 @@ proof fn publishing_takes_no_room(before: [Box], after: [Box], published: Int) {
 
   claim if runs_on(before) { runs_on(after) }
 
-  prove every at in 0..=before.size { number_before(after, at) == number_before(before, at) }
-  prove every at in 0..before.size, whole: Int {
-    if is_whole_free(whole, after, at + 1) { is_whole_free(whole, before, at + 1) }
-  }
-
   prove every at, box in before {
     every folder in box.folders {
       if is_whole_free(folder.number.whole, before, at + 1) {
