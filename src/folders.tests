@@ -57,6 +57,21 @@ test "numbers run on from box to box, and each series has its own" {
   })
 }
 
+test "the next page starts where the last one ended, though an earlier box has changed" {
+  with_server(() => {
+    archivist = signed_in("archivist")
+    add_series(archivist, boxes: 2)
+    add_folders(archivist, 1, ["Deeds"])
+    add_folders(archivist, 2, ["Leases", "Maps", "Plans", "Wills"])
+    next = archivist.get("/boxes/2/folders?limit=2").text_at("next")
+
+    expect archivist.delete("/folders/1").status() == 204
+    expect archivist.get("/boxes/2/folders?after={next}").text_at("items.0.title") == "Plans"
+    add_folders(archivist, 1, ["Accounts", "Deeds"])
+    expect archivist.get("/boxes/2/folders?after={next}").text_at("items.0.title") == "Plans"
+  })
+}
+
 test "only the claimant and the archivist edit a box's folders" {
   with_server(() => {
     archivist = signed_in("archivist")
