@@ -80,6 +80,52 @@ test "the server agrees with the model" (steps: Steps) {
   })
 }
 
+// Someone who pages through a box, and starts again when they reach its end or are refused.
+data Reader { box_id: Int, shown: List<Int> = [], next: Text = "" }
+
+// `folders` is what the box holds now.
+fn Reader.turn_page(edit self, client: TestClient, limit: Int, folders: [Int]) {
+  page = client.get("/boxes/{@box_id}/folders?limit={limit}&after={@next}")
+  if folders.first_items(@shown.size) != @shown {
+    // No page could follow the ones that they have.
+    expect page.status() == 409
+    self = Reader { box_id: @box_id }
+    return
+  }
+
+  ids = List.filled_by(page.int_at("items.size"), at => page.int_at("items.{at}.id"))
+  expect ids == folders[@shown.size..].first_items(limit)
+  @shown.extend(ids)
+  next = json.parse(page.body).at("next").opt_text()
+  expect (next is none) == (@shown == folders)
+  self = if next is some(text) { Reader { ..self, next: text } } else { Reader { box_id: @box_id } }
+}
+
+type PageSize = Int where 1 <= it <= 3
+
+test "whatever changes between a box's pages, together they have each folder once, in order" (
+  steps: Steps,
+  limit: PageSize,
+) {
+  set_time_limit(5m)
+  with_server(() => {
+    archivist = signed_in("archivist")
+    add_series(archivist, boxes: 0)
+    var expected = Model(), readers = [1, 2, 3].map(box_id => Reader { box_id })
+    for turn, step in model.opening_steps() + steps {
+      // Only the archivist acts, so that most steps change something.
+      action = expected.action_for(Step { ..step, volunteer: none })
+      if not expected.allows(action) { continue }
+      reply = send(archivist, action, "{turn}")
+      expected.apply(action, if reply.status() == 201 { reply.int_at("id") } else { 0 })
+
+      for edit reader in readers {
+        reader.turn_page(archivist, limit, expected.folders_of(reader.box_id) else continue)
+      }
+    }
+  })
+}
+
 // With a seed, the gate tries about 200 orders. Without one it stops after a few.
 test "the numbers in a box freeze as they stood, when it's published amid other people's typing" (
   _order: sim.Seed,

@@ -45,6 +45,11 @@ pub fn opening_steps() -> List<Step> {
   ]
 }
 
+// Returns the ids of the box's folders in order, or none if it has been deleted.
+pub fn Model.folders_of(self, box_id: Int) -> List<Int>? {
+  copy (try @boxes.first_where(box => box.id == box_id)).folders
+}
+
 // An id of 0 names nothing.
 fn pick(ids: [Int], count: Int) -> Int {
   if ids.is_empty() { 0 } else { ids[count % ids.size] }
