@@ -34,6 +34,8 @@
   first number: 47a in front of 48, even if the box before ends at 40.
 - After 47z come 47za, 47zb and so on.
 - An unpublished folder's number can change whenever its series does. Its id never changes.
+- A box's next page goes on from the folders already shown, even if they've been renumbered. If the
+  box no longer begins with just those, in that order, it gets 409 `list_changed`: start again.
 - The archivist may publish any box that has a folder, whether or not it was handed in.
 - To send a box back from review, the archivist releases it, and a volunteer claims it again.
 - The archivist may delete an empty box even if it's claimed, which ends that claim.

@@ -64,7 +64,7 @@ the same `Idempotency-Key` header is done only once.
 | `POST /boxes/:id/release` | Editor | Makes it unprocessed again, and keeps its folders |
 | `POST /boxes/:id/submit` | Editor | Hands it in for review, which ends the claim |
 | `POST /boxes/:id/publish` | Archivist | Freezes its numbers for good, and ends any claim |
-| `GET /boxes/:id/folders` | Signed in | 500 at a time, in shelf order |
+| `GET /boxes/:id/folders` | Signed in | 500 at a time, in shelf order. Pass a reply's `next` as `?after=` |
 | `POST /boxes/:id/folders` `{title, dates?, notes?, before?}` | Editor | |
 | `PUT /folders/:id` `{title, dates?, notes?}` | Editor | Replaces the description |
 | `POST /folders/:id/move` `{box_id, before?}` | Editor of both | Only from an unpublished box, within its series |
@@ -118,6 +118,7 @@ libraries on trust. So these are only tested:
 - That a route passes on the ids that it was sent, finds the right series, and stores the
   description as it was typed, and that lists and the spreadsheet show what's stored. Generated
   sequences of requests are compared with a plain model of the spec.
+- That a box's pages have each of its folders once, whatever changes between them.
 - Reading and writing the rows, and the lock that makes simultaneous changes take turns. The gate
   tries each race in about 200 orders, and generated mixes of three changes at once.
 - That a retried request is done once. The gate tries about two thirds of the possible faults.

@@ -40,6 +40,8 @@ fn set_up(name: Str) -> Customer {
   maps_id = claimant.post("/boxes/{claimed}/folders", in_front).int_at("id")
   to_front = json.object().put("box_id", claimed).put("before", maps_id).finish()
   expect claimant.post("/folders/{folder_id}/move", to_front).status() == 200
+  next = claimant.get("/boxes/{claimed}/folders?limit=1").text_at("next")
+  expect claimant.get("/boxes/{claimed}/folders?after={next}").status() == 200
   spare_id = archivist.post(
     "/series/{series_id}/boxes",
     json.object().put("label", "5").put("before", claimed).finish(),

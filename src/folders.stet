@@ -13,6 +13,7 @@ import ./accounts { user_of }
 import ./boxes
 import ./descriptions { DateRange, Description }
 import ./numbers { Number }
+import ./paging
 import ./shelving
 
 pub fn add_routes(edit router: http.Router<Text>) {
@@ -76,11 +77,15 @@ fn list_folders(
   _: SignedIn<Text>,
   edit tx: Tx,
   id: Int,
-  paging: owned.Wanted<500>,
+  wanted: owned.Wanted<500>,
 ) -> Page<FolderView> {
   boxes.check_exists(edit tx, id)
-  page = tx.page<Listing>(listings().where("box_id = {id}"), "whole, suffix", paging.page())
-  Page { items: page.items.map(listing => listing.view()), next: page.next }
+  ids = tx.all<Int>("select id from {access.folders()} where box_id = {id} order by whole, suffix")
+  page = paging.page_of(ids, wanted.page())
+  listed = tx.all<Listing>(
+    "select * from {listings()} listing where id = any({page.items}) order by whole, suffix"
+  )
+  Page { items: listed.map(listing => listing.view()), next: page.next }
 }
 
 data NewFolder is Json { description: Flat<Description>, before: Int? }

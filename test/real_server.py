@@ -89,6 +89,15 @@ def numbers(archivist, series):
     return [row["Folder"] for row in sheet(archivist, series)]
 
 
+def pages_of(archivist, box):
+    pages, after = [], ""
+    while after is not None:
+        page = call(archivist, "GET", f"/boxes/{box}/folders?after={after}")
+        pages.append([folder["number"] for folder in page["items"]])
+        after = page.get("next")
+    return pages
+
+
 def counting(first, last):
     return [str(number) for number in range(first, last + 1)]
 
@@ -136,7 +145,9 @@ def check_largest(archivist):
     assert send(archivist, "POST", "/boxes/10001/folders", {"title": "One too many"})[0] == 409
     assert send(archivist, "POST", f"/series/{series}/boxes", {"label": "1001"})[0] == 409
     assert len(call(archivist, "GET", f"/series/{series}/boxes")["items"]) == 1000
-    assert len(call(archivist, "GET", "/boxes/10001/folders")["items"]) == 500
+    pages = pages_of(archivist, 10001)
+    assert [len(page) for page in pages] == [500] * 18 + [2]
+    assert sum(pages, []) == counting(1, 9002)
     assert numbers(archivist, series) == counting(1, 10000)
 
     # The worst case for suffixes is when nearly every folder has to fit below number 1.
