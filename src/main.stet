@@ -17,10 +17,11 @@ import ./finding_aid
 import ./folders
 import ./series
 import ./shelf
+import ./shelf_rows
 import ./shelving
 
 // A series is only ever opened as the person who sent the request.
-claim before shelving.change_shelf(_, _, user, _) inside db.change {
+claim before shelf_rows.Rows.change_as(_, user, _) inside db.change {
   any accounts.user_of(_) returned caller { caller == user }
 }
 
