@@ -47,6 +47,8 @@
 - Only the archivist can find out whether an address has been invited.
 - Setting a password with a code ends all of that person's sessions. Nobody is mailed a new reset
   code within ten minutes of an unused one.
+- Asking for a reset code for someone who's only been invited mails them a new invitation, which
+  replaces the old one and lasts a week. Once it has run out, only the archivist can send another.
 - The spreadsheet puts a `'` in front of text that a spreadsheet would run or convert, such as the
   title `=1+1` or the lone date `1914-08`. It never does so to a folder number.
 - A series holds up to 1,000 boxes and 10,000 folders. A series' title has up to 500 characters and

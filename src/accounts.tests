@@ -114,6 +114,23 @@ test "an invitation lets nobody in until it's used, and ends when it's replaced 
   })
 }
 
+test "asking for a code renews an invitation for a week, unless it has already run out" {
+  with_server(() => {
+    archivist = signed_in("archivist")
+    first = invitation(archivist, "ann")
+    _ = invitation(archivist, "bo")
+    move_clock(144h)
+    renewed = mailed_code("ann", () => ask_for_code("ann"))
+    expect choose_password(first, "ann's password").status() == 403
+
+    move_clock(144h)
+    expect choose_password(renewed, "ann's password").status() == 204
+    since = checkpoint()
+    ask_for_code("bo")
+    expect consistently(10s, () => since.outgoing_calls("MAIL").is_empty())
+  })
+}
+
 test "a code changes only its own mailbox's password, and asking for one locks nobody out" {
   with_server(() => {
     archivist = signed_in("archivist")
