@@ -9,10 +9,13 @@ box its numbers freeze, and a folder that's added to it later gets a number such
 Build it with `stet release`, which writes the program to out/. It needs Postgres 14 or later, and
 makes its own tables. Several copies may share a database.
 
+Changes to a series take turns. One that renumbers 10,000 folders takes about two seconds, and one
+that has waited 30 seconds for its turn gets a 503 and changes nothing.
+
 | Setting | Meaning |
 |-|-|
 | `DATABASE_URL` | The database |
-| `ARCHIVIST_EMAIL`, `ARCHIVIST_PASSWORD` | Adds an archivist. Each address is added once, so starting with a new one adds another |
+| `ARCHIVIST_EMAIL`, `ARCHIVIST_PASSWORD` | Adds an archivist. Each address is added once, so starting with a new one adds another. A volunteer's address can't be used |
 | `SMTP` | The mail relay's `host:port`, which has to offer TLS. `log` prints each mail instead |
 | `SMTP_LOGIN` | `user:password@host`, if the relay needs it |
 | `MAIL_FROM` | The sender's address |
@@ -42,8 +45,8 @@ In another shell:
 ## Routes
 
 Bodies are JSON, and `?` marks a field that may be left out. `before` is the id of the box or folder
-to go in front of, and without it the place is the end. A write to a series that's sent again with
-the same `Idempotency-Key` header is done only once.
+to go in front of, and without it the place is the end. A write to a series that's sent again within
+a day, with the same `Idempotency-Key` header, is done only once.
 
 | Route | Who | What |
 |-|-|-|
@@ -79,8 +82,8 @@ A box's editors are its claimant and the archivist. `dates` is `{from, to}`, and
 
 - A published box stays published under its label, and each of its folders stays in it with the
   same number.
-- Folder numbers strictly increase along the shelf, so none is repeated. No two boxes share an id,
-  and nor do two folders.
+- Folder numbers strictly increase along the shelf, so none is repeated. No two of the series' boxes
+  share an id, and nor do two of its folders.
 - A folder that's added or moved to a published box gets a suffixed number.
 - Numbers run on across the whole series. Each unpublished folder has the next whole number after
   the folder before it, and takes a suffix only if a published number leaves no room for that. So
@@ -99,13 +102,13 @@ A box's editors are its claimant and the archivist. `dates` is `{from, to}`, and
 
 - Turning rows into boxes, or boxes into rows, loses nothing and invents nothing. Rows that were
   saved load as the same boxes, in whatever order they come back.
-- No route changes or deletes the row of a published folder, or hands a claimed box straight to
+- No change deletes, moves or renumbers a published folder, or hands a claimed box straight to
   another claimant. None lets a volunteer end another's claim, or put a folder into or take one out
   of a box that isn't theirs.
 
 **Proved of every route** (src/main.stet):
 
-- A series is changed only as the user that `accounts.user_of` gave in that transaction.
+- A series is changed only as the caller, as `accounts.user_of` names them in that transaction.
 - A description is saved only after the caller has added that folder, or passed the check for
   changing it, in the same transaction.
 - Those are the only ways to write boxes, folders or descriptions, as long as src/access.stet gives
@@ -119,8 +122,9 @@ libraries on trust. So these are only tested:
   description as it was typed, and that lists and the spreadsheet show what's stored. Generated
   sequences of requests are compared with a plain model of the spec.
 - That a box's pages have each of its folders once, whatever changes between them.
-- Reading and writing the rows, and the lock that makes simultaneous changes take turns. The gate
-  tries each race in about 200 orders, and generated mixes of three changes at once.
+- Loading a series' rows, saving just what the change left, and the lock that makes simultaneous
+  changes take turns. The gate tries each race in about 200 orders, and generated mixes of three
+  changes at once.
 - That a retried request is done once. The gate tries about two thirds of the possible faults.
 - Telling who the caller is and whether they're the archivist, and which routes each may call.
 - Sign-in, invitations and password recovery, and that only the archivist can find out whether an
@@ -128,6 +132,6 @@ libraries on trust. So these are only tested:
 - Dates, and which of the suffixed numbers that fit a place is chosen.
 
 **Checked at run time.** Each time a series is loaded for a change, its numbers have to be in order,
-its ids distinct and each folder in one of its boxes. A new box's or folder's id has to be unused.
-Otherwise the request gets a 500. The database also refuses a repeated number, and any change to a
-published folder's number or box.
+its ids distinct and each folder in one of its boxes. A new box's or folder's id has to be unused
+in that series. Otherwise the request gets a 500. The database also refuses an id that another
+series has, a repeated number, and any change to a published folder's number or box.
