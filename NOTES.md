@@ -2,28 +2,9 @@
 
 ## Open questions
 
-- **May a box be published while an earlier one is unfinished?** Here it may, since the spec
-  expects changes "elsewhere in its series". The earlier box then has to fit below the frozen
-  numbers. If it shrinks it leaves a gap, and if it grows its extra folders take suffixes, even
-  0a and 0b when folder 1 is already published. The 60th of those is 0zzh, and there's no warning
-  or undo. Publishing in shelf order avoids both, and the service could insist on that.
-- **Should publishing be refused if the box has changed since the archivist read it?** Here it
-  isn't. It freezes the box as it stands, with any folder that its claimant has just added, and any
-  new numbers from a change to an earlier box. The request could instead say what was reviewed.
-- **How is an archivist who leaves shut out?** Here they can't be, since one archivist can't disable
-  another, and they can still recover their password by mail. Nor can a volunteer be made an
-  archivist under the same address. Either would need a new setting or route.
-- **What goes between 47 and 47a?** No run of letters sorts there, so a suffix may also have a
-  hyphen, which sorts before `a`: 47, 47-a, 47a, 47aa, 47b.
-- **May a published folder be deleted or moved?** Here it may not, since its number may have been
-  cited. The archivist can correct its description, or retitle it "Number not used".
-- **Should the spreadsheet have unpublished boxes?** Here it has every folder, and its last column
-  says whether the number is `published` or `provisional`. Filter on that before printing.
-- **Is CSV good enough to print from?** Excel shows the `'` that guards a cell, as in the date
-  `'1914-08`, or a note's line that begins with a dash. A title such as `March 1914` gets none, so a
-  spreadsheet may take it for a date. An Excel workbook would have neither trouble.
-- **Do researchers use this service?** Here they don't. They cite from the printed finding aid, and
-  nothing can be read without signing in.
+- **Should disabling an archivist undo what they gave out?** Here it doesn't. Their invitations
+  still work, and anyone whom they promoted is still an archivist. So after a bad parting, go
+  through `GET /people`.
 
 ## Rules that must always hold
 
@@ -37,29 +18,57 @@
    archivist those of any other box.
 7. Only people whom the archivist invited get in, and only my own mailbox can reset my password.
 8. No two boxes share an id, and nor do two folders, so a new one never overwrites an old one.
+9. A box is published with exactly the folders, numbers and descriptions that were listed under the
+   version that I sent, even if a change arrives at the same moment.
+10. There's always an archivist who isn't disabled, even if two disable each other at the same moment.
+11. Only an archivist can promote, disable or enable anyone.
 
 ## Other rules
 
+- A box may be published while an earlier one is unfinished. The earlier box then has to fit below
+  the frozen numbers. If it shrinks it leaves a gap, and if it grows its extra folders take
+  suffixes, even 0a and 0b when folder 1 is already published. There's no warning or undo.
+- A suffix may have a hyphen, which sorts before `a`: 47, 47-a, 47a, 47aa, 47b.
+- A published folder is never deleted or moved. The archivist can correct its description, or
+  retitle it "Number not used".
 - A folder that's added at the front of a published box takes its suffix from just below that box's
   first number: 47a in front of 48, even if the box before ends at 40.
 - After 47z come 47za, 47zb and so on.
 - An unpublished folder's number can change whenever its series does. Its id never changes.
+- A series that was numbered by hand is renumbered at its next change to a folder's or a box's
+  place, without warning. Its published boxes keep their numbers.
 - A box's next page goes on from the folders already shown, even if they've been renumbered. If the
   box no longer begins with just those, in that order, it gets 409 `list_changed`: start again.
-- The archivist may publish any box that has a folder, whether or not it was handed in.
+- A box's version changes when one of its folders is added, removed, reordered, renumbered, or given
+  another title, dates or notes, and at no other time. Undoing the change may bring the old one back.
+- The archivist may publish any box that has a folder, whether or not it was handed in, by sending
+  its current version. Any other text gets 409 `box_changed`, even for an empty box, and changes
+  nothing. A volunteer gets 403, whatever they send.
 - To send a box back from review, the archivist releases it, and a volunteer claims it again.
 - The archivist may delete an empty box even if it's claimed, which ends that claim.
 - A volunteer may hold several boxes, and a claim doesn't expire. A disabled volunteer's boxes stay
   claimed until the archivist releases them.
-- Claiming one's own box again, or publishing a published one, succeeds and changes nothing.
+- Claiming one's own box again succeeds and changes nothing. So does publishing a published one,
+  with any text as its version, though with none it gets 400.
 - A box's label is the archivist's to choose, is unique in its series, and doesn't follow its place
   on the shelf.
+- Researchers don't sign in. They cite from the printed finding aid, and nothing can be read here
+  without signing in.
+- An archivist may disable or enable anyone else, but gets 403 for themselves. Disabling ends that
+  person's sessions and mailed codes, and they can't sign in or get a new code, even if their address
+  is in the settings at a restart. Once enabled, they have the role that they had.
+- A promoted volunteer keeps their password and their claims. Promoting someone who's disabled, or
+  hasn't set a password, gets 409. Otherwise, promoting an archivist succeeds and changes nothing.
+  There's no demotion.
 - Only the archivist can find out whether an address has been invited.
 - Setting a password with a code ends all of that person's sessions. Nobody is mailed a new reset
   code within ten minutes of an unused one.
 - Asking for a reset code for someone who's only been invited mails them a new invitation, which
   replaces the old one and lasts a week. Once it has run out, only the archivist can send another.
+- The spreadsheet is CSV. It has every folder, and its last column says whether the number is
+  `published` or `provisional`.
 - The spreadsheet puts a `'` in front of text that a spreadsheet would run or take for a number,
-  such as the title `=1+1` or the lone date `1914-08`. It never does so to a folder number.
+  such as the title `=1+1` or the lone date `1914-08`. It never does so to a folder number, or to a
+  date in words, such as `March 1914`.
 - A series holds up to 1,000 boxes and 10,000 folders. A series' title has up to 500 characters and
   a box's label 40. A folder's title has up to 1,000 bytes and its notes 4,000.
