@@ -67,7 +67,7 @@ a day, with the same `Idempotency-Key` header, is done only once.
 | `POST /boxes/:id/release` | Editor | Makes it unprocessed again, and keeps its folders |
 | `POST /boxes/:id/submit` | Editor | Hands it in for review, which ends the claim |
 | `POST /boxes/:id/publish` | Archivist | Freezes its numbers for good, and ends any claim |
-| `GET /boxes/:id/folders` | Signed in | 500 at a time, in shelf order. Pass a reply's `next` as `?after=` |
+| `GET /boxes/:id/folders` | Signed in | 500 at a time, in shelf order. Pass a reply's `next` as `?after=`. Each page has the whole box's `version` |
 | `POST /boxes/:id/folders` `{title, dates?, notes?, before?}` | Editor | |
 | `PUT /folders/:id` `{title, dates?, notes?}` | Editor | Replaces the description |
 | `POST /folders/:id/move` `{box_id, before?}` | Editor of both | Only from an unpublished box, within its series |

@@ -15,6 +15,7 @@ import ./descriptions { DateRange, Description }
 import ./numbers { Number }
 import ./paging
 import ./shelving
+import ./versions
 
 pub fn add_routes(edit router: http.Router<Text>) {
   router.query("GET /boxes/:id/folders", list_folders)
@@ -73,19 +74,20 @@ fn view(edit tx: Tx, id: Int) -> FolderView {
   error.found(tx.one<Listing>("select * from {listings()} listing where id = {id}")).view()
 }
 
-fn list_folders(
-  _: SignedIn<Text>,
-  edit tx: Tx,
-  id: Int,
-  wanted: owned.Wanted<500>,
-) -> Page<FolderView> {
+data FolderPage is Json { page: Flat<Page<FolderView>>, version: Text }
+
+// A query reads the database at one moment, so the version is that of the folders on the page.
+fn list_folders(_: SignedIn<Text>, edit tx: Tx, id: Int, wanted: owned.Wanted<500>) -> FolderPage {
   boxes.check_exists(edit tx, id)
   ids = tx.all<Int>("select id from {access.folders()} where box_id = {id} order by whole, suffix")
   page = paging.page_of(ids, wanted.page())
   listed = tx.all<Listing>(
     "select * from {listings()} listing where id = any({page.items}) order by whole, suffix"
   )
-  Page { items: listed.map(listing => listing.view()), next: page.next }
+  FolderPage {
+    page: Flat(Page { items: listed.map(listing => listing.view()), next: page.next }),
+    version: versions.of_box(edit tx, id),
+  }
 }
 
 data NewFolder is Json { description: Flat<Description>, before: Int? }

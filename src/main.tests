@@ -80,6 +80,32 @@ test "the server agrees with the model" (steps: Steps) {
   })
 }
 
+test "a box's version changes just when its list of folders does" (steps: Steps) {
+  set_time_limit(5m)
+  with_server(() => {
+    archivist = signed_in("archivist")
+    add_series(archivist, boxes: 0)
+    var expected = Model(), last_read = Map<Int, (Text, Text)>()
+    for turn, step in model.opening_steps() + steps {
+      action = expected.action_for(Step { ..step, volunteer: none })
+      if not expected.allows(action) { continue }
+      reply = send(archivist, action, "{turn}")
+      expected.apply(action, if reply.status() == 201 { reply.int_at("id") } else { 0 })
+
+      for id in 1..=3 {
+        if expected.folders_of(id) is none { continue }
+        page = archivist.get("/boxes/{id}/folders")
+        (items, version) = (page.json_at("items"), page.text_at("version"))
+        if last_read.get(id) is some((old_items, old_version)) {
+          expect (version == old_version) == (items == old_items)
+        }
+
+        last_read[id] = (items, version)
+      }
+    }
+  })
+}
+
 // Someone who pages through a box, and starts again when they reach its end or are refused.
 data Reader { box_id: Int, shown: List<Int> = [], next: Text = "" }
 

@@ -82,3 +82,7 @@ pub fn folder_list(client: TestClient, box_id: Int) -> Text {
     })
     .join(", ")
 }
+
+pub fn version_of(client: TestClient, box_id: Int) -> Text {
+  client.get("/boxes/{box_id}/folders").text_at("version")
+}
