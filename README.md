@@ -38,7 +38,8 @@ In another shell:
     api /series/1/boxes --json '{"label": "1"}'
     api /boxes/1/folders --json '{"title": "Deeds", "dates": {"from": "1880", "to": "1891-06"}}'
     api /boxes/1/folders --json '{"title": "Wills", "notes": "Water damage"}'
-    api /boxes/1/publish -X POST
+    version=$(api /boxes/1/folders | sed 's/.*"version":"\([^"]*\)".*/\1/')
+    api /boxes/1/publish --json "{\"reviewed\": \"$version\"}"
     api /boxes/1/folders --json '{"title": "Leases", "before": 2}'    # becomes 1a
     api /series/1/folders.csv
 
@@ -66,7 +67,7 @@ a day, with the same `Idempotency-Key` header, is done only once.
 | `POST /boxes/:id/claim` | Signed in | Only an unprocessed box |
 | `POST /boxes/:id/release` | Editor | Makes it unprocessed again, and keeps its folders |
 | `POST /boxes/:id/submit` | Editor | Hands it in for review, which ends the claim |
-| `POST /boxes/:id/publish` | Archivist | Freezes its numbers for good, and ends any claim |
+| `POST /boxes/:id/publish` `{reviewed}` | Archivist | Freezes its numbers for good, and ends any claim |
 | `GET /boxes/:id/folders` | Signed in | 500 at a time, in shelf order. Pass a reply's `next` as `?after=`. Each page has the whole box's `version` |
 | `POST /boxes/:id/folders` `{title, dates?, notes?, before?}` | Editor | |
 | `PUT /folders/:id` `{title, dates?, notes?}` | Editor | Replaces the description |
@@ -75,6 +76,10 @@ a day, with the same `Idempotency-Key` header, is done only once.
 
 A box's editors are its claimant and the archivist. `dates` is `{from, to}`, and each end is like
 `"1914"`, `"1914-08"` or `"1914-08-04"`. NOTES.md has the limits and the finer rules.
+
+To publish a box, read its folders and send their `version` as `reviewed`. If the box has changed
+since, the reply is 409 `box_changed` and nothing happens. A version stands for the whole box, so if
+two of its pages have different ones, read it again from the start.
 
 ## What's proved, and what's only tested
 

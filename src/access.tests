@@ -3,7 +3,7 @@ import json
 import server/access_test { Customer }
 import server/scenarios { TestClient }
 import server/test_db
-import ./scene { add_folders, signed_in, volunteer, with_server }
+import ./scene { add_folders, publish, signed_in, volunteer, with_server }
 
 with scenarios
 
@@ -52,7 +52,7 @@ fn set_up(name: Str) -> Customer {
   expect archivist.delete("/boxes/{spare_id}").status() == 204
 
   expect claimant.post("/boxes/{in_review}/submit", "").status() == 200
-  expect archivist.post("/boxes/{published}/publish", "").status() == 200
+  expect publish(archivist, published).status() == 200
 
   Customer {
     people: [archivist, claimant, other],

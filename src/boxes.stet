@@ -91,7 +91,18 @@ fn submit_box(caller: MaybeStaff<Text>, edit tx: Tx, id: Int) -> BoxView {
   view(edit tx, id)
 }
 
-fn publish_box(caller: MaybeStaff<Text>, edit tx: Tx, id: Int) -> BoxView {
-  change_around_box(edit tx, id, user_of(caller), shelf => shelf.publish_box(id))
+data Review is Json { reviewed: Text }
+
+// An unknown box gets 404 and a volunteer 403, whatever the body is.
+fn publish_box(
+  caller: MaybeStaff<Text>,
+  edit tx: Tx,
+  id: Int,
+  body: http.Later<Review>,
+) -> BoxView {
+  check_exists(edit tx, id)
+  user = user_of(caller)
+  user.check_is_archivist()
+  shelving.publish_box(edit tx, id, user, body.read().reviewed)
   view(edit tx, id)
 }

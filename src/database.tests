@@ -2,7 +2,7 @@
 import sql
 import server/scenarios
 import server/test_db
-import ./scene { add_folders, add_series, folder_list, signed_in, with_server }
+import ./scene { add_folders, add_series, folder_list, publish, signed_in, with_server }
 
 with scenarios
 
@@ -20,7 +20,7 @@ test "the database itself guards published numbers" {
     add_series(archivist, boxes: 2)
     add_folders(archivist, 1, ["Deeds"])
     add_folders(archivist, 2, ["Maps"])
-    _ = archivist.post("/boxes/1/publish", "")
+    _ = publish(archivist, 1)
 
     expect is_refused("update folder set suffix = 'a' where id = 1")
     expect is_refused("update folder set whole = 9 where id = 1")

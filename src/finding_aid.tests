@@ -1,5 +1,5 @@
 import server/scenarios { Reply }
-import ./scene { add_folders, add_series, signed_in, volunteer, with_server }
+import ./scene { add_folders, add_series, publish, signed_in, volunteer, with_server }
 
 with scenarios
 
@@ -19,7 +19,7 @@ test "the spreadsheet has the series' folders in shelf order, and says which num
       "/boxes/1/folders",
       `{"title":"Deeds, \"Café\"","dates":{"from":"1880","to":"1891-06"},"notes":"Damp\nTorn"}`,
     )
-    _ = archivist.post("/boxes/1/publish", "")
+    _ = publish(archivist, 1)
     add_folders(archivist, 1, ["=1+1"])
 
     reply = archivist.get("/series/1/folders.csv")
@@ -49,7 +49,7 @@ test "a number that begins like 1e5 is printed as it's cited" {
     archivist = signed_in("archivist")
     add_series(archivist, boxes: 1)
     add_folders(archivist, 1, ["Deeds"])
-    _ = archivist.post("/boxes/1/publish", "")
+    _ = publish(archivist, 1)
     add_folders(archivist, 1, ["A", "B", "C", "D", "E"])
     expect lines_of(archivist.get("/series/1/folders.csv")).last() == "1|1e|E|undated||published"
   })

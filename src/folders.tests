@@ -1,7 +1,7 @@
 import sim
 import tasks
 import server/scenarios
-import ./scene { add_folders, add_series, folder_list, signed_in, volunteer, with_server }
+import ./scene { add_folders, add_series, folder_list, publish, signed_in, volunteer, with_server }
 
 with scenarios
 
@@ -119,8 +119,8 @@ test "a published box keeps its numbers, and only the archivist adds to it or co
     for id in [1, 2] { _ = ann.post("/boxes/{id}/claim", "") }
     add_folders(ann, 1, ["Deeds"])
     add_folders(ann, 2, ["Maps", "Wills"])
-    expect ann.post("/boxes/2/publish", "").status() == 403
-    expect archivist.post("/boxes/2/publish", "").text_at("status") == "published"
+    expect publish(ann, 2).status() == 403
+    expect publish(archivist, 2).text_at("status") == "published"
 
     add_folders(ann, 1, ["Leases"])
     expect archivist.post("/boxes/2/folders", `{"title":"Plans","before":3}`).status() == 201

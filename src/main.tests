@@ -5,7 +5,9 @@ import tasks
 import server/scenarios { Reply, TestClient, anonymous }
 import server/test_db
 import ./model { Action, Model, SeenBox, Step }
-import ./scene { add_folders, add_series, folder_list, signed_in, volunteer, with_server }
+import ./scene {
+  add_folders, add_series, folder_list, publish, publish_version, signed_in, volunteer, with_server,
+}
 
 with scenarios
 
@@ -20,7 +22,11 @@ fn send(client: TestClient, action: Action, label: Str) -> Reply {
     :claim_box => client.post("{box}/claim", "")
     :release_box => client.post("{box}/release", "")
     :submit_box => client.post("{box}/submit", "")
-    :publish_box => client.post("{box}/publish", "")
+    :publish_box => {
+      page = client.get("{box}/folders")
+      is_known = action.has_read_box and page.status() == 200
+      publish_version(client, action.box_id, if is_known { page.text_at("version") } else { label })
+    }
     :add_folder => client.post("{box}/folders", body.put("title", label).finish())
     :remove_folder => client.delete(folder)
     :move_folder => client.post("{folder}/move", body.put("box_id", action.box_id).finish())
@@ -169,7 +175,8 @@ test "the numbers in a box freeze as they stood, when it's published amid other 
       () => tasks.all(
         () => ann.post("/boxes/1/folders", `{"title":"Deeds"}`),
         () => {
-          expect archivist.post("/boxes/2/publish", "").status() == 200
+          // Each of the two changes can turn one try away.
+          expect [1, 2, 3].any(_ => publish(archivist, 2).status() == 200)
           folder_list(archivist, 2)
         },
         () => bo.post("/boxes/2/folders", `{"title":"Wills"}`),
@@ -195,7 +202,7 @@ test "whatever fails, a retried insertion adds one folder, with its description"
     add_folders(archivist, 1, ["Deeds"])
     add_folders(archivist, 2, ["Maps"])
     add_folders(archivist, 1, ["Leases"])
-    _ = archivist.post("/boxes/2/publish", "")
+    _ = publish(archivist, 2)
 
     retrying = archivist.with_header("idempotency-key", "plans")
     _ = simulate(() => retrying.post("/boxes/2/folders", `{"title":"Plans"}`))

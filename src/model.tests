@@ -22,7 +22,15 @@ type Pick = Int where 0 <= it < 12
 // the archivist acts, so that most steps are allowed.
 pub data Step { kind: Kind, volunteer: Who?, box: Pick, folder: Pick, place: Pick }
 
-pub data Action { kind: Kind, who: Who, box_id: Int, folder_id: Int, before: Int? }
+// Without `has_read_box`, the version that's sent to publish it isn't the box's current one.
+pub data Action {
+  kind: Kind,
+  who: Who,
+  box_id: Int,
+  folder_id: Int,
+  before: Int?,
+  has_read_box: Bool = true,
+}
 
 // A box as the program shows it, with each folder's id and printed number.
 pub data SeenBox { id: Int, state: State, folders: List<(Int, Text)> }
@@ -70,6 +78,7 @@ pub fn Model.action_for(self, step: Step) -> Action {
     box_id,
     folder_id: pick(@boxes.flat_map(box => copy box.folders), step.folder),
     before: neighbours.get(step.place % (neighbours.size + 1)),
+    has_read_box: step.place < 9,
   }
 }
 
@@ -86,7 +95,8 @@ pub fn Model.allows(self, action: Action) -> Bool {
     :move_box => is_archivist and box.state != :frozen
     :claim_box => box.state == :free or box.state == :held(action.who)
     :release_box | :submit_box => may_edit and box.state != :frozen
-    :publish_box => is_archivist and not box.folders.is_empty()
+    :publish_box =>
+      is_archivist and not box.folders.is_empty() and (action.has_read_box or box.state == :frozen)
     :add_folder => may_edit
     :remove_folder => may_describe and home != :frozen
     :move_folder => may_describe and home != :frozen and may_edit

@@ -86,3 +86,12 @@ pub fn folder_list(client: TestClient, box_id: Int) -> Text {
 pub fn version_of(client: TestClient, box_id: Int) -> Text {
   client.get("/boxes/{box_id}/folders").text_at("version")
 }
+
+pub fn publish_version(client: TestClient, box_id: Int, version: Str) -> Reply {
+  client.post("/boxes/{box_id}/publish", json.object().put("reviewed", version).finish())
+}
+
+// Reads the box, and publishes it as it stands.
+pub fn publish(client: TestClient, box_id: Int) -> Reply {
+  publish_version(client, box_id, version_of(client, box_id))
+}

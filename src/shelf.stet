@@ -254,10 +254,18 @@ fn Shelf.hand_over(edit self, id: Int, take stage: Stage) {
   @boxes[at].stage = stage
 }
 
-// Freezes the box's numbers as they stand, and ends any claim. It can't be undone.
-pub fn Shelf.publish_box(edit self, id: Int) {
+// Freezes the box's numbers as they stand, and ends any claim. It can't be undone. `reviewed` is
+// the version that the user read, and `current` is the one that the box has now.
+pub fn Shelf.publish_box(edit self, id: Int, reviewed: Str, current: Str) {
   claim succeeds
-    == (@user.is_archivist and (old @boxes).any(box => box.id == id and not box.folders.is_empty()))
+    == (@user.is_archivist and any box in old @boxes {
+      box.id == id
+        and not box.folders.is_empty()
+        and (reviewed == current or box.stage is :published)
+    })
+
+  // What wasn't read is never frozen, and nobody loses a claim over it.
+  claim if reviewed != current { @boxes == old @boxes }
   claim if succeeds { has_only_restaged(old @boxes, @boxes, id, :published) }
   claim every at, box in old @boxes { @boxes.get(at)?.folders == box.folders }
   claim if succeeds {
@@ -266,6 +274,13 @@ pub fn Shelf.publish_box(edit self, id: Int) {
 
   @user.check_is_archivist()
   at = find_box(@boxes, id)
+  if reviewed != current and @boxes[at].stage is not :published {
+    fail error.conflict(
+      "The box has changed since it was read. Read it again.",
+      code: "box_changed",
+    )
+  }
+
   if @boxes[at].folders.is_empty() {
     fail error.conflict("A box can't be published until it has a folder.", code: "empty")
   }
@@ -398,7 +413,7 @@ fn Box.check_not_published(self) {
   }
 }
 
-fn User.check_is_archivist(self) {
+pub fn User.check_is_archivist(self) {
   if not @is_archivist {
     fail error.forbidden("Only the archivist may do that.", code: "archivist_only")
   }

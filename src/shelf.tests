@@ -129,7 +129,7 @@ test "a stored series that repeats an id isn't opened" {
 fn six_folders(published: [Int]) -> Shelf {
   var shelf = with_boxes(3)
   for id in 1..=3 { shelf.fill(id, [id * 10 + 1, id * 10 + 2]) }
-  for id in published { shelf.publish_box(id) }
+  for id in published { shelf.publish_box(id, "v1", "v1") }
   shelf
 }
 
@@ -169,14 +169,14 @@ test "a late folder at the front of a box leaves the gap before it free" {
 
 test "publishing takes the archivist and a folder, and is final" {
   var unlisted = with_boxes(1)
-  expect unlisted.publish_box(1) fails e and e.code == "empty"
+  expect unlisted.publish_box(1, "v1", "v1") fails e and e.code == "empty"
 
   var shelf = six_folders(published: []).opened_by(volunteer("ann"))
   shelf.claim_box(1)
-  expect shelf.publish_box(1) fails e and e.code == "archivist_only"
+  expect shelf.publish_box(1, "v1", "v1") fails e and e.code == "archivist_only"
 
   shelf = shelf.opened_by(archivist())
-  shelf.publish_box(1)
+  shelf.publish_box(1, "v1", "v1")
   expect shelf.remove_folder(11) fails e and e.code == "published"
   expect shelf.remove_box(1) fails e and e.code == "published"
   expect shelf.release_box(1) fails e and e.code == "published"
@@ -235,7 +235,7 @@ fn Shelf.perform(edit self, action: Action, new_id: Int) {
     :claim_box => @claim_box(action.box_id)
     :release_box => @release_box(action.box_id)
     :submit_box => @submit_box(action.box_id)
-    :publish_box => @publish_box(action.box_id)
+    :publish_box => @publish_box(action.box_id, if action.has_read_box { "v2" } else { "v1" }, "v2")
     :add_folder => @add_folder(new_id, action.box_id, action.before)
     :remove_folder => @remove_folder(action.folder_id)
     :move_folder => @move_folder(action.folder_id, action.box_id, action.before)

@@ -9,6 +9,7 @@ import ./access
 import ./descriptions { Description }
 import ./shelf { Shelf, User }
 import ./shelf_rows { Rows }
+import ./versions
 
 fn list_tables(edit rows: Rows, edit tables: db_group.Tables) {
   tables.rows("box (series_id, id)", edit rows.boxes)
@@ -43,6 +44,18 @@ pub fn change_around_box(
 ) {
   series_id = error.found(tx.one<Int>("select series_id from {access.boxes()} where id = {box_id}"))
   change_shelf(edit tx, series_id, user, change)
+}
+
+// Takes the lock of the box's series, and changes nothing.
+fn lock_around_box(edit tx: Tx, box_id: Int, user: User) {
+  change_around_box(edit tx, box_id, user, _ => {})
+}
+
+// The lock comes first, so the box can't change between reading its version and freezing it.
+pub fn publish_box(edit tx: Tx, id: Int, user: User, reviewed: Str) {
+  lock_around_box(edit tx, id, user)
+  current = versions.of_box(edit tx, id)
+  change_around_box(edit tx, id, user, shelf => shelf.publish_box(id, reviewed, current))
 }
 
 pub fn new_box_id(edit tx: Tx) -> Int { db_group.next_id(edit tx, "box (id)") }

@@ -1,5 +1,8 @@
-import server/scenarios { TestClient, kill, start }
-import ./scene { add_folders, add_series, signed_in, version_of, volunteer, with_server }
+import server/scenarios { Reply, TestClient, kill, start }
+import ./scene {
+  add_folders, add_series, folder_list, publish, publish_version, signed_in, version_of, volunteer,
+  with_server,
+}
 
 with scenarios
 
@@ -25,6 +28,7 @@ test "each page has the version of the whole box" {
 
     expect ann.put("/folders/5", `{"title":"C","notes":"Torn"}`).status() == 200
     expect archivist.get("/boxes/2/folders?limit=2").text_at("version") != version
+    expect is_changed(publish_version(archivist, 2, version))
   })
 }
 
@@ -61,7 +65,7 @@ test "a version changes with a suffix alone, and no two boxes share one" {
     add_series(archivist, boxes: 1)
     expect version_of(archivist, 3) != version_of(archivist, 4)
 
-    expect archivist.post("/boxes/1/publish", "").status() == 200
+    expect publish(archivist, 1).status() == 200
     expect archivist.post("/boxes/2/move", `{"before":1}`).status() == 200
     version = version_of(archivist, 2)
     expect archivist.post("/boxes/3/move", `{"before":2}`).status() == 200
@@ -73,12 +77,74 @@ test "a version changes with a suffix alone, and no two boxes share one" {
   })
 }
 
-test "a version outlasts a restart" {
+test "a version outlasts a restart and changes elsewhere, and isn't asked of a published box" {
   with_server(() => {
-    (archivist, _) = set_up()
+    (archivist, ann) = set_up()
     version = version_of(archivist, 2)
+    expect archivist.put("/folders/1", `{"title":"Plans"}`).status() == 200
+    add_folders(archivist, 3, ["Z"])
+    expect ann.post("/boxes/2/submit", "").status() == 200
     kill()
     start([])
     expect version_of(archivist, 2) == version
+    published = publish_version(archivist, 2, version)
+    expect published.status() == 200 and published.text_at("status") == "published"
+
+    add_folders(archivist, 2, ["D"])
+    for text in [version, "nonsense"] {
+      expect publish_version(archivist, 2, text).body == published.body
+    }
+
+    expect archivist.post("/boxes/2/publish", `{}`).status() == 400
+    expect folder_list(archivist, 2) == "3 A, 4 B, 5 C, 5a D"
+  })
+}
+
+fn is_changed(reply: Reply) -> Bool { reply.status() == 409 and reply.contains("box_changed") }
+
+test "a box that has gained a folder isn't published until it's read again" {
+  with_server(() => {
+    (archivist, ann) = set_up()
+    (version, claimed) = (version_of(archivist, 2), archivist.get("/boxes/2").body)
+    add_folders(ann, 2, ["test test"])
+    expect is_changed(publish_version(archivist, 2, version))
+    expect archivist.get("/boxes/2").body == claimed
+
+    expect publish(archivist, 2).status() == 200
+    expect archivist.delete("/folders/1").status() == 204
+    expect folder_list(archivist, 2) == "3 A, 4 B, 5 C, 6 test test"
+  })
+}
+
+test "a box that has been renumbered isn't published" {
+  with_server(() => {
+    (archivist, _) = set_up()
+    version = version_of(archivist, 2)
+    expect archivist.delete("/folders/1").status() == 204
+    expect is_changed(publish_version(archivist, 2, version))
+    expect folder_list(archivist, 2) == "2 A, 3 B, 4 C"
+  })
+}
+
+test "only the archivist publishes a box, and only with its own version" {
+  with_server(() => {
+    (archivist, ann) = set_up()
+    claimed = archivist.get("/boxes/2").body
+    for body in ["", `{}`, `{"reviewed":null}`, `{"reviewed":7}`] {
+      expect archivist.post("/boxes/2/publish", body).status() == 400
+      expect archivist.post("/boxes/9/publish", body).status() == 404
+      expect ann.post("/boxes/2/publish", body).status() == 403
+    }
+
+    for text in [version_of(archivist, 1), "nonsense", "", "\0"] {
+      expect is_changed(publish_version(archivist, 2, text))
+      expect is_changed(publish_version(archivist, 3, text))
+    }
+
+    expect publish(ann, 2).status() == 403
+    expect archivist.get("/boxes/2").body == claimed
+
+    empty = publish(archivist, 3)
+    expect empty.status() == 409 and not is_changed(empty)
   })
 }

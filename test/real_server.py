@@ -98,6 +98,11 @@ def pages_of(archivist, box):
     return pages
 
 
+def publish(archivist, box):
+    version = call(archivist, "GET", f"/boxes/{box}/folders?limit=1")["version"]
+    call(archivist, "POST", f"/boxes/{box}/publish", {"reviewed": version})
+
+
 def counting(first, last):
     return [str(number) for number in range(first, last + 1)]
 
@@ -152,13 +157,16 @@ def check_largest(archivist):
 
     # The worst case for suffixes is when nearly every folder has to fit below number 1.
     call(archivist, "POST", "/boxes/10999/move", {"before": 10001})
-    call(archivist, "POST", "/boxes/10999/publish")
+    publish(archivist, 10999)
     call(archivist, "POST", "/boxes/10001/move", {"before": 10999})
     call(archivist, "POST", f"/folders/{first['id']}/move", {"box_id": last_box})
     call(archivist, "DELETE", f"/folders/{first['id']}")
     crowded = numbers(archivist, series)
     assert crowded[:2] == ["0a", "0b"] and crowded[:9001] == sorted(set(crowded[:9001]))
     assert crowded[9001:] == counting(1, 998)
+
+    assert send(archivist, "POST", "/boxes/10001/publish", {"reviewed": "x" * 65000})[0] == 409
+    publish(archivist, 10001)
 
 
 try:
