@@ -159,3 +159,52 @@ test "a volunteer's correction never lands after their box has been taken from t
     },
   )
 }
+
+fn listed_in_second(edit tx: Tx) -> List<Text> {
+  tx.all<Text>("""
+    select concat(whole, suffix, ' ', title) from {access.folders()}
+    join {access.descriptions()} on folder_id = id where box_id = 2 order by whole, suffix
+    """)
+}
+
+type Meddling = add_folder | correct_title | remove_folder | renumber
+
+fn Meddling.apply(self, edit tx: Tx) {
+  plans = Description { title: "Plans" }
+  match self {
+    :add_folder => _ = add_folder(edit tx, 2, user("bo"), none, plans)
+    :correct_title => describe_folder(edit tx, 1, user("bo"), plans)
+    :remove_folder => change_around_folder(edit tx, 1, user("bo"), shelf => shelf.remove_folder(1))
+    :renumber => _ = add_folder(edit tx, 1, user("ann"), none, plans)
+  }
+}
+
+test "a change that arrives as a box is published is never frozen with it" (
+  meddling: Meddling,
+  _order: sim.Seed,
+) {
+  set_time_limit(5m)
+  test_db.connect(
+    db.all_read_committed(),
+    connection => with db.Pool = db.new_pool(), db.Db = connection {
+      version = db.snapshot(tx => versions.of_box(edit tx, 2))
+      (published, changed) = simulate(
+        only: [],
+        () => tasks.all(
+          () => status_of(
+            () => db.transaction(tx => publish_box(edit tx, 2, user("archivist"), version))
+          ),
+          () => status_of(() => db.transaction(tx => meddling.apply(edit tx))),
+        ),
+      )
+
+      status = stored_rows().boxes[2].status
+      if published == 200 {
+        expect status is :published and db.snapshot(tx => listed_in_second(edit tx)) == ["1 Maps"]
+        expect changed == if meddling is :renumber { 200 } else { 403 }
+      } else {
+        expect published == 409 and changed == 200 and status is :claimed
+      }
+    },
+  )
+}

@@ -1,3 +1,5 @@
+import sim
+import tasks
 import server/scenarios { Reply, TestClient, kill, start }
 import ./scene {
   add_folders, add_series, folder_list, publish, publish_version, signed_in, version_of, volunteer,
@@ -146,5 +148,28 @@ test "only the archivist publishes a box, and only with its own version" {
 
     empty = publish(archivist, 3)
     expect empty.status() == 409 and not is_changed(empty)
+  })
+}
+
+test "a page's version is that of the folders on it, though they change as it's read" (
+  _order: sim.Seed,
+) {
+  set_time_limit(5m)
+  with_server(() => {
+    (archivist, ann) = set_up()
+    before = archivist.get("/boxes/2/folders").body
+    (during, _) = simulate(
+      only: [],
+      () => tasks.all(
+        () => {
+          // Reading is quicker than saving, so it takes a few reads to meet the commit.
+          List.filled_by(4, _ => archivist.get("/boxes/2/folders").body)
+        },
+        () => add_folders(ann, 2, ["test test"]),
+      ),
+    )
+
+    after = archivist.get("/boxes/2/folders").body
+    expect during.all(page => page == before or page == after)
   })
 }
