@@ -57,6 +57,7 @@ a day, with the same `Idempotency-Key` header, is done only once.
 | `POST /logout` | Signed in | |
 | `GET /people`, `POST /people` `{email}` | Archivist | Lists people, or mails an invitation that lasts a week |
 | `POST /people/:id/disable`, `…/enable` | Archivist | Shuts a volunteer out, or lets them back in |
+| `POST /people/:id/promote` | Archivist | Makes a volunteer an archivist, from their next request. They needn't sign in again |
 | `GET /series` | Signed in | 100 at a time. Pass a reply's `next` as `?after=` |
 | `POST /series` `{title}` | Archivist | |
 | `GET /series/:id/folders.csv` | Archivist | The spreadsheet for the finding aid |

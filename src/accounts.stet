@@ -1,4 +1,5 @@
-// The accounts of the archivist and the volunteers. Each is named by an email address.
+// The accounts of the archivists and the volunteers. Each is named by an email address.
+import error
 import json { Json }
 import server/account
 import server/auth
@@ -28,6 +29,7 @@ pub fn add_routes(edit router: http.Router<Text>) {
   router.change("POST /people", invite)
   router.change("POST /people/:id/disable", disable)
   router.change("POST /people/:id/enable", enable)
+  router.change_after("POST /people/:id/promote", find_candidate, promote)
   router.background(() => code_mail.send_codes(accounts))
 }
 
@@ -108,4 +110,37 @@ fn disable(archivist: Staff<Text>, edit tx: Tx, id: Str) {
 
 fn enable(archivist: Staff<Text>, edit tx: Tx, id: Str) {
   members.enable(edit tx, id, members.as_staff(archivist), accounts)
+}
+
+// A transaction can't read an account, so this comes first. Someone who's disabled between this and
+// `promote` ends up as they would have if the promotion had been a moment earlier.
+fn find_candidate(_: Staff<Text>, take _key: http.CallKey, id: Str) -> members.Member {
+  member = error.found(members_sql.get(id))
+  if member.disabled or member.invited {
+    fail error.conflict("They have to be enabled, and to have set a password.", code: "not_active")
+  }
+
+  member
+}
+
+// The library reads a caller's role at each request, so this applies from their next.
+fn promote(archivist: Staff<Text>, edit tx: Tx, member: members.Member) {
+  if member.role >= archivist_role { return }
+  members.set_role(
+    edit tx,
+    member.id,
+    archivist_role,
+    permission_over(archivist, member.id),
+    accounts,
+  )
+}
+
+// An archivist may change any account but their own. The library's `as_staff` would stop at
+// volunteers, and so refuse the second of two promotions that arrive together.
+fn permission_over(archivist: Staff<Text>, id: Str) -> members.Permission {
+  if id == archivist.id {
+    fail error.forbidden("Only another archivist may do that.", code: "outranked")
+  }
+
+  members.allowed_by_app()
 }

@@ -3,7 +3,8 @@ import tasks
 import server/scenarios { TestClient, anonymous, checkpoint, consistently, move_clock }
 import server/two_worlds
 import ./scene {
-  address_of, choose_password, mailed_code, signed_in, try_login, volunteer, with_server,
+  add_series, address_of, choose_password, mailed_code, signed_in, try_login, volunteer,
+  with_server,
 }
 
 with scenarios
@@ -202,5 +203,75 @@ test "only the archivist can tell whether an address has been invited" {
     )
     _ = anonymous().post("/forgot-password", address_of("ann"))
     _ = try_login("ann", "a wrong password")
+  })
+}
+
+fn id_of(archivist: TestClient, name: Str) -> Text {
+  people = archivist.get("/people")
+  at = List
+      .filled_by(people.int_at("items.size"), at => people.text_at("items.{at}.email"))
+      .find("{name}@example.org")
+    else panic("they were invited")
+  people.text_at("items.{at}.id")
+}
+
+test "a promoted volunteer keeps their password and their claims, and has the new rights at once" {
+  with_server(() => {
+    archivist = signed_in("archivist")
+    ann = volunteer(archivist, "ann")
+    add_series(archivist, boxes: 1)
+    claimed = ann.post("/boxes/1/claim", "").body
+    id = id_of(archivist, "ann")
+    expect ann.post("/people/{id}/promote", "").status() == 403
+    expect anonymous().post("/people/{id}/promote", "").status() == 401
+
+    expect archivist.post("/people/{id}/promote", "").status() == 204
+    people = ann.get("/people")
+    expect people.json_at("items.1.is_archivist") == "true"
+    for again in [id, id_of(archivist, "archivist")] {
+      expect archivist.post("/people/{again}/promote", "").status() == 204
+    }
+
+    expect archivist.get("/people").body == people.body
+    expect ann.get("/boxes/1").body == claimed
+    expect signed_in("ann").post("/series", `{"title":"Farm papers"}`).status() == 201
+  })
+}
+
+test "nobody is promoted who's disabled, only invited or unknown" {
+  with_server(() => {
+    archivist = signed_in("archivist")
+    _ = (volunteer(archivist, "bob"), invitation(archivist, "cy"))
+    expect archivist.post("/people/{id_of(archivist, "bob")}/disable", "").status() == 204
+    people = archivist.get("/people").body
+    for name in ["bob", "cy"] {
+      expect archivist.post("/people/{id_of(archivist, name)}/promote", "").status() == 409
+    }
+
+    expect archivist.post("/people/nobody/promote", "").status() == 404
+    expect archivist.get("/people").body == people
+  })
+}
+
+test "two promotions at once both succeed, and so does what the volunteer was doing" (
+  _order: sim.Seed,
+) {
+  set_time_limit(5m)
+  with_server(() => {
+    archivist = signed_in("archivist")
+    ann = volunteer(archivist, "ann")
+    add_series(archivist, boxes: 1)
+    id = id_of(archivist, "ann")
+    statuses = simulate(
+      only: [],
+      () => tasks.all(
+        () => archivist.post("/people/{id}/promote", "").status(),
+        () => archivist.post("/people/{id}/promote", "").status(),
+        () => ann.post("/boxes/1/claim", "").status(),
+      ),
+    )
+
+    expect statuses == (204, 204, 200)
+    expect ann.get("/people").status() == 200
   })
 }
