@@ -15,7 +15,7 @@ that has waited 30 seconds for its turn gets a 503 and changes nothing.
 | Setting | Meaning |
 |-|-|
 | `DATABASE_URL` | The database |
-| `ARCHIVIST_EMAIL`, `ARCHIVIST_PASSWORD` | Adds an archivist. Each address is added once, so starting with a new one adds another. A volunteer's address can't be used |
+| `ARCHIVIST_EMAIL`, `ARCHIVIST_PASSWORD` | Adds an archivist. Each address is added once, so starting with a new one adds another. A volunteer's address can't be used, and a disabled archivist stays disabled |
 | `SMTP` | The mail relay's `host:port`, which has to offer TLS. `log` prints each mail instead |
 | `SMTP_LOGIN` | `user:password@host`, if the relay needs it |
 | `MAIL_FROM` | The sender's address |
@@ -56,7 +56,7 @@ a day, with the same `Idempotency-Key` header, is done only once.
 | `POST /password` `{code, password}` | Anyone | Sets a password with a mailed code |
 | `POST /logout` | Signed in | |
 | `GET /people`, `POST /people` `{email}` | Archivist | Lists people, or mails an invitation that lasts a week |
-| `POST /people/:id/disable`, `…/enable` | Archivist | Shuts a volunteer out, or lets them back in |
+| `POST /people/:id/disable`, `…/enable` | Archivist | Shuts a volunteer or another archivist out, or lets them back in |
 | `POST /people/:id/promote` | Archivist | Makes a volunteer an archivist, from their next request. They needn't sign in again |
 | `GET /series` | Signed in | 100 at a time. Pass a reply's `next` as `?after=` |
 | `POST /series` `{title}` | Archivist | |

@@ -104,12 +104,14 @@ fn invite(archivist: Staff<Text>, edit tx: Tx, given: Address) -> Response {
   http.json(201, json.encode(Person.of(member)))
 }
 
+// This always leaves an archivist, namely the caller. The library saves a change only if its caller
+// is still enabled, so if two disable each other at once, one of them gets 401.
 fn disable(archivist: Staff<Text>, edit tx: Tx, id: Str) {
-  members.disable(edit tx, id, members.as_staff(archivist), accounts)
+  members.disable(edit tx, id, permission_over(archivist, id), accounts)
 }
 
 fn enable(archivist: Staff<Text>, edit tx: Tx, id: Str) {
-  members.enable(edit tx, id, members.as_staff(archivist), accounts)
+  members.enable(edit tx, id, permission_over(archivist, id), accounts)
 }
 
 // A transaction can't read an account, so this comes first. Someone who's disabled between this and
@@ -135,8 +137,7 @@ fn promote(archivist: Staff<Text>, edit tx: Tx, member: members.Member) {
   )
 }
 
-// An archivist may change any account but their own. The library's `as_staff` would stop at
-// volunteers, and so refuse the second of two promotions that arrive together.
+// An archivist may change any account but their own. The library's `as_staff` stops at volunteers.
 fn permission_over(archivist: Staff<Text>, id: Str) -> members.Permission {
   if id == archivist.id {
     fail error.forbidden("Only another archivist may do that.", code: "outranked")

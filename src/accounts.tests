@@ -1,6 +1,6 @@
 import sim
 import tasks
-import server/scenarios { TestClient, anonymous, checkpoint, consistently, move_clock }
+import server/scenarios { TestClient, anonymous, checkpoint, consistently, move_clock, start }
 import server/two_worlds
 import ./scene {
   add_series, address_of, choose_password, mailed_code, signed_in, try_login, volunteer,
@@ -273,5 +273,101 @@ test "two promotions at once both succeed, and so does what the volunteer was do
 
     expect statuses == (204, 204, 200)
     expect ann.get("/people").status() == 200
+  })
+}
+
+fn promoted(archivist: TestClient, name: Str) -> TestClient {
+  client = volunteer(archivist, name)
+  expect archivist.post("/people/{id_of(archivist, name)}/promote", "").status() == 204
+  client
+}
+
+test "a disabled archivist is shut out until they're enabled, though they're in the settings" {
+  with_server(() => {
+    archivist = signed_in("archivist")
+    ann = promoted(archivist, "ann")
+    id = id_of(ann, "archivist")
+    code = mailed_code("archivist", () => ask_for_code("archivist"))
+    expect ann.post("/people/{id}/disable", "").status() == 204
+
+    for _ in 0..2 {
+      expect archivist.post("/people/{id}/enable", "").status() == 401
+      expect try_login("archivist", "archivist's password").status() == 403
+      expect choose_password(code, "a new password").status() == 403
+      start([])
+    }
+
+    move_clock(11m)
+    since = checkpoint()
+    ask_for_code("archivist")
+    expect consistently(10s, () => since.outgoing_calls("MAIL").is_empty())
+    expect ann.post("/people/{id}/promote", "").status() == 409
+    expect ann.post("/people", address_of("archivist")).status() == 409
+    expect ann.post("/people/{id_of(ann, "ann")}/disable", "").status() == 403
+
+    expect ann.post("/people/{id}/enable", "").status() == 204
+    expect archivist.get("/people").status() == 401
+    expect choose_password(code, "a new password").status() == 403
+    expect signed_in("archivist").get("/people").status() == 200
+  })
+}
+
+test "nobody disables or enables themselves, and a volunteer can't tell whether an id is in use" {
+  with_server(() => {
+    archivist = signed_in("archivist")
+    ann = volunteer(archivist, "ann")
+    id = id_of(archivist, "archivist")
+    for verb in ["disable", "enable"] {
+      expect archivist.post("/people/{id}/{verb}", "").status() == 403
+      expect archivist.post("/people/nobody/{verb}", "").status() == 404
+    }
+
+    for verb in ["disable", "enable", "promote"] {
+      for other in [id, "nobody"] {
+        expect ann.post("/people/{other}/{verb}", "").status() == 403
+      }
+    }
+  })
+}
+
+test "when the only two archivists disable each other at once, one of them stays" (
+  _order: sim.Seed,
+) {
+  set_time_limit(5m)
+  with_server(() => {
+    archivist = signed_in("archivist")
+    (names, clients) = (["archivist", "ann"], [archivist, promoted(archivist, "ann")])
+    ids = names.map(name => id_of(archivist, name))
+    statuses = simulate(
+      only: [],
+      () => tasks.map_index(2, i => clients[i].post("/people/{ids[1 - i]}/disable", "").status()),
+    )
+
+    expect statuses.sorted() == [204, 401]
+    for i, name in names {
+      expect try_login(name, "{name}'s password").status()
+        == if statuses[i] == 204 { 200 } else { 403 }
+    }
+  })
+}
+
+test "a promotion never lets in someone who's being disabled" (_order: sim.Seed) {
+  set_time_limit(5m)
+  with_server(() => {
+    archivist = signed_in("archivist")
+    ann = volunteer(archivist, "ann")
+    id = id_of(archivist, "ann")
+    (promotion, disabling) = simulate(
+      only: [],
+      () => tasks.all(
+        () => archivist.post("/people/{id}/promote", "").status(),
+        () => archivist.post("/people/{id}/disable", "").status(),
+      ),
+    )
+
+    people = archivist.get("/people")
+    expect disabling == 204 and people.json_at("items.1.is_disabled") == "true"
+    expect (promotion, people.json_at("items.1.is_archivist")[..]) is (204, "true") | (409, "false")
+    expect ann.get("/series").status() == 401
   })
 }

@@ -1,6 +1,6 @@
 #!/usr/bin/env python3
-# Runs two copies of the built server on one database: first with volunteers who race each other,
-# and then with the largest series that the limits allow.
+# Runs two copies of the built server on one database: first with volunteers and archivists who race
+# each other, and then with the largest series that the limits allow.
 import csv
 import http.client
 import io
@@ -129,6 +129,29 @@ def check_races(archivist):
     assert listed == [(str(n // 5 + 1), str(n + 1)) for n in range(40)], listed
 
 
+def check_handover(archivist):
+    # Each of three archivists disables the next, all at once, and then two do so to each other.
+    emails = [f"successor{n}@example.org" for n in range(3)]
+    tokens = [invite(archivist, email) for email in emails]
+    ids = [person["id"] for person in call(archivist, "GET", "/people")["items"] if person["email"] in emails]
+    for id in ids:
+        call(archivist, "POST", f"/people/{id}/promote")
+
+    for size in [3, 2] * 5:
+        def disable_next(n):
+            return send(tokens[n], "POST", f"/people/{ids[(n + 1) % size]}/disable", copy=n % 2)[0]
+
+        with ThreadPoolExecutor(size) as pool:
+            statuses = list(pool.map(disable_next, range(size)))
+        assert sorted(statuses) == [204] * (size - 1) + [401], statuses
+        disabled = {person["id"] for person in call(archivist, "GET", "/people")["items"] if person["is_disabled"]}
+        assert disabled == {ids[(n + 1) % size] for n in range(size) if statuses[n] == 204}
+        for n in range(size):
+            if ids[n] in disabled:
+                call(archivist, "POST", f"/people/{ids[n]}/enable")
+                tokens[n] = log_in(emails[n], "a volunteer's password")
+
+
 def check_largest(archivist):
     # It's one box and one folder short of full. The text is as long as it may be, and is all
     # quotes, which a spreadsheet has to double.
@@ -174,6 +197,7 @@ try:
         start(port)
     archivist = log_in(SETTINGS["ARCHIVIST_EMAIL"], SETTINGS["ARCHIVIST_PASSWORD"])
     check_races(archivist)
+    check_handover(archivist)
     check_largest(archivist)
 except BaseException:
     with open("server.log") as log:
