@@ -6,6 +6,7 @@ import system
 import server/config
 import server/db { Db }
 import server/http
+import server/members
 import server/session
 import server/session_sql
 import ./access
@@ -32,9 +33,19 @@ claim before shelving.save_description(_, folder_id, _) inside db.change {
     or shelf.Shelf.add_folder(_, folder_id, _, _) returned _
 }
 
+// Nothing publishes a box without comparing its version.
+claim never uses shelf.Shelf.publish_box except [shelving.publish_box]
+
 // Nothing else writes descriptions, boxes or folders.
 claim never uses access.descriptions_to_edit except [shelving.save_description]
 claim never uses db.unchecked except [shelving.change_shelf]
+
+// An account is disabled only with the permission of an archivist who isn't its owner.
+claim before members.disable(_, id, _, _) inside db.change {
+  any accounts.permission_over(archivist, other) returned _ { other == id and archivist.id != id }
+}
+
+claim never uses members.allowed_by_app except [accounts.permission_over]
 
 fn add_routes(edit router: http.Router<Text>) {
   accounts.add_routes(edit router)

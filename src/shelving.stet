@@ -53,6 +53,13 @@ fn lock_around_box(edit tx: Tx, box_id: Int, user: User) {
 
 // The lock comes first, so the box can't change between reading its version and freezing it.
 pub fn publish_box(edit tx: Tx, id: Int, user: User, reviewed: Str) {
+  claim before versions.of_box(_, _) { lock_around_box(_, id, _) returned _ }
+  claim before Shelf.publish_box(_, box_id, sent, compared) {
+    box_id == id
+      and sent == reviewed
+      and any versions.of_box(_, hashed) returned version { hashed == id and version == compared }
+  }
+
   lock_around_box(edit tx, id, user)
   current = versions.of_box(edit tx, id)
   change_around_box(edit tx, id, user, shelf => shelf.publish_box(id, reviewed, current))
