@@ -35,8 +35,8 @@
   first number: 47a in front of 48, even if the box before ends at 40.
 - After 47z come 47za, 47zb and so on.
 - An unpublished folder's number can change whenever its series does. Its id never changes.
-- A series that was numbered by hand is renumbered at its next change to a folder's or a box's
-  place, without warning. Its published boxes keep their numbers.
+- A series that was numbered by hand is renumbered without warning, the next time that a folder is
+  added, moved or deleted, or a box is moved. Its published boxes keep their numbers.
 - A box's next page goes on from the folders already shown, even if they've been renumbered. If the
   box no longer begins with just those, in that order, it gets 409 `list_changed`: start again.
 - A box's version changes when one of its folders is added, removed, reordered, renumbered, or given

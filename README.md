@@ -2,7 +2,8 @@
 
 An HTTP service on Postgres for cataloguing donated papers. Volunteers claim boxes and type in
 their folder lists. Folder numbers run on across a series' boxes. When the archivist publishes a
-box its numbers freeze, and a folder that's added to it later gets a number such as 47a.
+box its numbers freeze, and a folder that's added to it later gets a number such as 47a. There can
+be several archivists, and "the archivist" means any of them.
 
 ## Running it
 
@@ -10,7 +11,8 @@ Build it with `stet release`, which writes the program to out/. It needs Postgre
 makes its own tables. Several copies may share a database.
 
 Changes to a series take turns. One that renumbers 10,000 folders takes about two seconds, and one
-that has waited 30 seconds for its turn gets a 503 and changes nothing.
+that has waited 30 seconds for its turn gets a 503 and changes nothing. Each page of a box's folders
+hashes the whole box, which adds about 0.1 s for the largest.
 
 | Setting | Meaning |
 |-|-|
@@ -82,6 +84,9 @@ To publish a box, read its folders and send their `version` as `reviewed`. If th
 since, the reply is 409 `box_changed` and nothing happens. A version stands for the whole box, so if
 two of its pages have different ones, read it again from the start.
 
+To hand over, promote your successor, who then disables you. If two archivists disable each other at
+once, one of them gets 401, and both replies can take a second.
+
 ## What's proved, and what's only tested
 
 **Proved of every change to a series,** as it's worked out in memory (src/shelf.stet):
@@ -101,6 +106,8 @@ two of its pages have different ones, read it again from the start.
   deleted, and a volunteer can't end someone else's.
 - A volunteer can't publish a box. Nor can they add, delete or reorder the folders of a box that
   they haven't claimed, or pass the check for changing their descriptions.
+- Publishing changes nothing unless the version that was reviewed is the current one, as those two
+  are passed in.
 - A change is accepted whenever the routes' table and NOTES.md allow it, and any new id is
   unused. One that's refused changes nothing.
 
@@ -119,6 +126,9 @@ two of its pages have different ones, read it again from the start.
   changing it, in the same transaction.
 - Those are the only ways to write boxes, folders or descriptions, as long as src/access.stet gives
   out no other. The compiler checks that nothing else uses the ones that it has.
+- A box is published only after the call that locks its series, and then against a version of that
+  same box, which is read after that call (src/shelving.stet).
+- An account is disabled only by an archivist other than its owner.
 
 **Where the proofs stop.** They're about calls that return, so they don't rule out a panic, which
 fails that request and rolls it back. They don't see what a SQL statement does, and they take the
@@ -127,12 +137,17 @@ libraries on trust. So these are only tested:
 - That a route passes on the ids that it was sent, finds the right series, and stores the
   description as it was typed, and that lists and the spreadsheet show what's stored. Generated
   sequences of requests are compared with a plain model of the spec.
+- That a version changes just when its box's list does, that a page has the version of its own
+  folders, and that a change which arrives as the box is published isn't frozen with it.
 - That a box's pages have each of its folders once, whatever changes between them.
 - Loading a series' rows, saving just what the change left, and the lock that makes simultaneous
   changes take turns. The gate tries each race in about 200 orders, and generated mixes of three
   changes at once.
-- That a retried request is done once. The gate tries about two thirds of the possible faults.
+- That a retried request is done once. The gate tries about half of the possible faults.
 - Telling who the caller is and whether they're the archivist, and which routes each may call.
+- Promoting, enabling, and that a disabled person is shut out. That an archivist remains when two
+  disable each other at once rests on the library, which saves no change whose caller has been
+  disabled. That race is also run on two real servers.
 - Sign-in, invitations and password recovery, and that only the archivist can find out whether an
   address has been invited. The time that a reply takes isn't compared.
 - Dates, and which of the suffixed numbers that fit a place is chosen.
