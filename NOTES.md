@@ -2,9 +2,7 @@
 
 ## Open questions
 
-- **Should disabling an archivist undo what they gave out?** Here it doesn't. Their invitations
-  still work, and anyone whom they promoted is still an archivist. So after a bad parting, go
-  through `GET /people`.
+None.
 
 ## Rules that must always hold
 
@@ -12,22 +10,40 @@
    is later added, moved or deleted in the series.
 2. A folder that's added to a published box gets a suffixed number, strictly between its neighbours'.
 3. Along a series' shelf the folder numbers only go up, and none is repeated.
-4. Numbers run on from box to box, and skip or take a suffix only where a published number forces it.
+4. Numbers run on from box to box. They skip only a box's spare numbers, and otherwise skip or take
+   a suffix only where a published number forces it.
 5. Nobody can take a box that I've claimed.
 6. Only I and the archivist can change the folders of a box that I've claimed, and only the
    archivist those of any other box.
 7. Only people whom the archivist invited get in, and only my own mailbox can reset my password.
 8. No two boxes share an id, and nor do two folders, so a new one never overwrites an old one.
 9. A box is published with exactly the folders, numbers and descriptions that were listed under the
-   version that I sent, even if a change arrives at the same moment.
+   version that I sent, even if a change, to a count or anything else, arrives at the same moment.
 10. There's always an archivist who isn't disabled, even if two disable each other at the same moment.
 11. Only an archivist can promote, disable or enable anyone.
+12. If no unpublished box is moved or ever outgrows its count, I can fill and publish boxes in any
+    order, and only folders added after publication get suffixes.
+13. No unpublished folder has a suffix while a box in its stretch has a spare number. A stretch is a
+    run of unpublished boxes between published ones, or the series' ends.
+14. Setting aside never changes a published number.
 
 ## Other rules
 
 - A box may be published while an earlier one is unfinished. The earlier box then has to fit below
   the frozen numbers. If it shrinks it leaves a gap, and if it grows its extra folders take
-  suffixes, even 0a and 0b when folder 1 is already published. There's no warning or undo.
+  suffixes, even 0a and 0b when folder 1 is already published. There's no undo.
+- Publishing gets 409 `earlier_unfinished` if an earlier box in the same stretch is unprocessed or
+  claimed and has no spare number, even if it has just filled its count. The message has the first
+  such box's label. That check comes last, and it's the only one that `anyway` skips.
+- A box's count starts at 0. It stays through claiming, releasing, handing in and moving, and goes
+  when the box is published or deleted. The unpublished boxes after it then close up.
+- A stretch's folders have first call on its whole numbers. What's left goes to its boxes as spare
+  numbers, in shelf order. A box that's left short keeps its count, and gets them when there's room.
+- Raising a count, or adding a box with one above 0, gets 409 `no_room` if any box in that stretch
+  would then be short, even one that already was. Nothing else is refused for leaving a box short.
+- Setting aside gets 404 for an unknown box, then 403 for a volunteer, then 400 for a bad count, and
+  then 409 for a published box, even with the count 0.
+- Spare numbers count toward no limit, and have no rows in the spreadsheet.
 - A suffix may have a hyphen, which sorts before `a`: 47, 47-a, 47a, 47aa, 47b.
 - A published folder is never deleted or moved. The archivist can correct its description, or
   retitle it "Number not used".
@@ -36,7 +52,8 @@
 - After 47z come 47za, 47zb and so on.
 - An unpublished folder's number can change whenever its series does. Its id never changes.
 - A series that was numbered by hand is renumbered without warning, the next time that a folder is
-  added, moved or deleted, or a box is moved. Its published boxes keep their numbers.
+  added, moved or deleted, a box is moved or given another count, one is added with a count, or one
+  with spare numbers is published or deleted. Its published boxes keep their numbers.
 - A box's next page goes on from the folders already shown, even if they've been renumbered. If the
   box no longer begins with just those, in that order, it gets 409 `list_changed`: start again.
 - A box's version changes when one of its folders is added, removed, reordered, renumbered, or given
@@ -57,6 +74,7 @@
 - An archivist may disable or enable anyone else, but gets 403 for themselves. Disabling ends that
   person's sessions and mailed codes, and they can't sign in or get a new code, even if their address
   is in the settings at a restart. Once enabled, they have the role that they had.
+- Disabling an archivist doesn't undo their invitations or promotions.
 - A promoted volunteer keeps their password and their claims. Promoting someone who's disabled, or
   hasn't set a password, gets 409. Otherwise, promoting an archivist succeeds and changes nothing.
   There's no demotion.
