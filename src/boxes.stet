@@ -31,26 +31,38 @@ data BoxView is Row {
   label: Text,
   status: Status,
   claimant: Text?,
+  folder_count: Int,
+  first_number: Text?,
+  last_number: Text?,
 }
 
 BoxView is Json { writes_null = true }
+
+fn views(edit tx: Tx, which: sql.Fragment<BoxView>) -> List<BoxView> {
+  tx.all<BoxView>("""
+    select box.id, box.series_id, label, status, claimant,
+      count(folder.id) as folder_count,
+      (array_agg(whole || suffix order by whole, suffix))[1] as first_number,
+      (array_agg(whole || suffix order by whole desc, suffix desc))[1] as last_number
+    from {access.boxes()} left join {access.folders()} on box_id = box.id where {which}
+    group by box.id, box.series_id, position, label, status, claimant order by position
+    """)
+}
 
 data BoxList is Json { items: List<BoxView> }
 
 fn list_boxes(_: SignedIn<Text>, edit tx: Tx, id: Int) -> BoxList {
   series.check_exists(edit tx, id)
-  BoxList {
-    items: tx.all<BoxView>(
-      "select * from {access.boxes()} where series_id = {id} order by position"
-    ),
-  }
+  BoxList { items: views(edit tx, "box.series_id = {id}") }
 }
 
 fn show_box(_: SignedIn<Text>, edit tx: Tx, id: Int) -> BoxView { view(edit tx, id) }
 
-pub fn check_exists(edit tx: Tx, id: Int) { _ = view(edit tx, id) }
+pub fn check_exists(edit tx: Tx, id: Int) {
+  _ = error.found(tx.one<Int>("select id from {access.boxes()} where id = {id}"))
+}
 
-fn view(edit tx: Tx, id: Int) -> BoxView { error.found(tx.find<BoxView>(access.boxes(), id)) }
+fn view(edit tx: Tx, id: Int) -> BoxView { error.found(views(edit tx, "box.id = {id}").first()) }
 
 type Label = Text where it.char_count() <= 40, not unicode.trim(it).is_empty(), "can't be blank"
 data NewBox is Json { label: Label, before: Int? }

@@ -1,7 +1,7 @@
 import sim
 import tasks
 import server/scenarios
-import ./scene { add_series, signed_in, volunteer, with_server }
+import ./scene { add_folders, add_series, publish, signed_in, volunteer, with_server }
 
 with scenarios
 
@@ -38,6 +38,28 @@ test "a box is claimed, released and handed in" {
     expect bo.post("/boxes/1/claim", "").text_at("status") == "claimed"
     expect bo.post("/boxes/1/submit", "").text_at("status") == "in_review"
     expect ann.get("/boxes/1").json_at("claimant") == "null"
+  })
+}
+
+test "a box shows how many folders it has, and their first and last numbers" {
+  with_server(() => {
+    archivist = signed_in("archivist")
+    add_series(archivist, boxes: 3)
+    add_folders(archivist, 1, ["A", "B", "C", "D", "E", "F", "G", "H"])
+    add_folders(archivist, 3, ["I", "J"])
+    expect publish(archivist, 1).json_at("last_number") == `"8"`
+
+    // 8-a sorts before 8a, and 9 before 10.
+    add_folders(archivist, 1, ["K"])
+    expect archivist.post("/boxes/1/folders", `{"title":"L","before":11}`).status() == 201
+    expect archivist.post("/boxes/1/folders", `{"title":"M","before":1}`).status() == 201
+
+    listed = archivist.get("/series/1/boxes")
+    for at, expected in [`11 "0a" "8a"`, "0 null null", `2 "9" "10"`] {
+      shown = archivist.get("/boxes/{at + 1}")
+      fields = ["folder_count", "first_number", "last_number"].map(name => shown.json_at(name))
+      expect fields.join(" ") == expected and listed.json_at("items.{at}") == shown.body
+    }
   })
 }
 

@@ -93,9 +93,10 @@ test "a version outlasts a restart and changes elsewhere, and isn't asked of a p
     expect published.status() == 200 and published.text_at("status") == "published"
 
     add_folders(archivist, 2, ["D"])
-    for text in [version, "nonsense"] {
-      expect publish_version(archivist, 2, text).body == published.body
-    }
+    grown = published.body
+      .replace(`"folder_count":3`, `"folder_count":4`)
+      .replace(`"last_number":"5"`, `"last_number":"5a"`)
+    for text in [version, "nonsense"] { expect publish_version(archivist, 2, text).body == grown }
 
     expect archivist.post("/boxes/2/publish", `{}`).status() == 400
     expect folder_list(archivist, 2) == "3 A, 4 B, 5 C, 5a D"
@@ -107,8 +108,10 @@ fn is_changed(reply: Reply) -> Bool { reply.status() == 409 and reply.contains("
 test "a box that has gained a folder isn't published until it's read again" {
   with_server(() => {
     (archivist, ann) = set_up()
-    (version, claimed) = (version_of(archivist, 2), archivist.get("/boxes/2").body)
+    version = version_of(archivist, 2)
     add_folders(ann, 2, ["test test"])
+    claimed = archivist.get("/boxes/2").body
+    expect claimed.contains(`"status":"claimed"`)
     expect is_changed(publish_version(archivist, 2, version))
     expect archivist.get("/boxes/2").body == claimed
 
