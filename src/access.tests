@@ -3,7 +3,7 @@ import json
 import server/access_test { Customer }
 import server/scenarios { TestClient }
 import server/test_db
-import ./scene { add_folders, publish, signed_in, volunteer, with_server }
+import ./scene { add_folders, publish, set_aside, signed_in, volunteer, with_server }
 
 with scenarios
 
@@ -27,7 +27,7 @@ fn set_up(name: Str) -> Customer {
 
   series_id =
     archivist.post("/series", json.object().put("title", "{name} papers").finish()).int_at("id")
-  [published, in_review, claimed, _] =
+  [published, in_review, claimed, unprocessed] =
     ["1", "2", "3", "4"].map(label => add_box(archivist, series_id, label)) else panic("four")
   for id in [published, in_review, claimed] {
     expect claimant.post("/boxes/{id}/claim", "").status() == 200
@@ -51,6 +51,7 @@ fn set_up(name: Str) -> Customer {
     == 200
   expect archivist.delete("/boxes/{spare_id}").status() == 204
 
+  expect set_aside(archivist, unprocessed, 5).status() == 200
   expect claimant.post("/boxes/{in_review}/submit", "").status() == 200
   expect publish(archivist, published).status() == 200
 
@@ -61,6 +62,7 @@ fn set_up(name: Str) -> Customer {
       (claimant, "/series/:id/folders.csv"),
       (claimant, "POST /series/*"),
       (claimant, "POST /boxes/:id/move"),
+      (claimant, "POST /boxes/:id/set-aside"),
       (claimant, "POST /boxes/:id/publish"),
       (claimant, "DELETE /boxes/:id"),
       (former, "/* except /login /password /forgot-password /healthz"),
@@ -75,6 +77,7 @@ fn set_up(name: Str) -> Customer {
         [claimant, other],
         "select box_id, description.* from folder join description on folder_id = id where box_id in ({published}, {in_review}) order by id",
       ),
+      ([claimant, other], "select id, set_aside from box order by id"),
       ([claimant, other], "select id, role, disabled from st_member order by id"),
     ],
   }

@@ -10,6 +10,7 @@ import server/verbs { Verbs }
 import ./access { BoxRows }
 import ./accounts { user_of }
 import ./series
+import ./shelf { Count }
 import ./shelf_rows { Status }
 import ./shelving { change_around_box }
 
@@ -19,6 +20,7 @@ pub fn add_routes(edit router: http.Router<Text>) {
   router.query("GET /boxes/:id", show_box)
   router.change("DELETE /boxes/:id", remove_box)
   router.change("POST /boxes/:id/move", move_box)
+  router.change("POST /boxes/:id/set-aside", set_aside)
   router.change("POST /boxes/:id/claim", claim_box)
   router.change("POST /boxes/:id/release", release_box)
   router.change("POST /boxes/:id/submit", submit_box)
@@ -31,6 +33,8 @@ data BoxView is Row {
   label: Text,
   status: Status,
   claimant: Text?,
+  set_aside: Int,
+  spare: Int,
   folder_count: Int,
   first_number: Text?,
   last_number: Text?,
@@ -40,12 +44,13 @@ BoxView is Json { writes_null = true }
 
 fn views(edit tx: Tx, which: sql.Fragment<BoxView>) -> List<BoxView> {
   tx.all<BoxView>("""
-    select box.id, box.series_id, label, status, claimant,
+    select box.id, box.series_id, label, status, claimant, set_aside, spare,
       count(folder.id) as folder_count,
       (array_agg(whole || suffix order by whole, suffix))[1] as first_number,
       (array_agg(whole || suffix order by whole desc, suffix desc))[1] as last_number
     from {access.boxes()} left join {access.folders()} on box_id = box.id where {which}
-    group by box.id, box.series_id, position, label, status, claimant order by position
+    group by box.id, box.series_id, position, label, status, claimant, set_aside, spare
+    order by position
     """)
 }
 
@@ -85,6 +90,23 @@ data BoxMove is Json { before: Int? }
 
 fn move_box(caller: MaybeStaff<Text>, edit tx: Tx, id: Int, to: BoxMove) -> BoxView {
   change_around_box(edit tx, id, user_of(caller), shelf => shelf.move_box(id, to.before))
+  view(edit tx, id)
+}
+
+data SetAside is Json { count: Count }
+
+// An unknown box gets 404 and a volunteer 403, whatever the body is.
+fn set_aside(
+  caller: MaybeStaff<Text>,
+  edit tx: Tx,
+  id: Int,
+  body: http.Later<SetAside>,
+) -> BoxView {
+  check_exists(edit tx, id)
+  user = user_of(caller)
+  user.check_is_archivist()
+  count = body.read().count
+  change_around_box(edit tx, id, user, shelf => shelf.set_aside(id, count))
   view(edit tx, id)
 }
 

@@ -92,5 +92,15 @@ pub Migrations is db.Schema {
         or not exists (select 1 from box where id = new.box_id and status = 'published')
         """,
     ),
+    db.step(
+      "add_set_aside",
+      """
+        alter table box
+          add column set_aside bigint not null default 0,
+          add column spare bigint not null default 0,
+          add check (0 <= spare and spare <= set_aside and set_aside <= 1000),
+          add check (status <> 'published' or set_aside = 0)
+        """,
+    ),
   ]
 }

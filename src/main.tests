@@ -6,7 +6,8 @@ import server/scenarios { Reply, TestClient, anonymous }
 import server/test_db
 import ./model { Action, Model, SeenBox, Step }
 import ./scene {
-  add_folders, add_series, folder_list, publish, publish_version, signed_in, volunteer, with_server,
+  add_folders, add_series, folder_list, publish, publish_version, set_aside, signed_in, volunteer,
+  with_server,
 }
 
 with scenarios
@@ -19,6 +20,7 @@ fn send(client: TestClient, action: Action, label: Str) -> Reply {
     :add_box => client.post("/series/1/boxes", body.put("label", label).finish())
     :remove_box => client.delete(box)
     :move_box => client.post("{box}/move", body.finish())
+    :set_aside => set_aside(client, action.box_id, action.count)
     :claim_box => client.post("{box}/claim", "")
     :release_box => client.post("{box}/release", "")
     :submit_box => client.post("{box}/submit", "")
@@ -52,6 +54,8 @@ fn seen_by(client: TestClient, people: [Text]) -> List<SeenBox> {
         "published" => :frozen
         else => panic("there's no other status")
       },
+      set_aside: listed.int_at("items.{at}.set_aside"),
+      spare: listed.int_at("items.{at}.spare"),
       folders: List.filled_by(
         page.int_at("items.size"),
         place => (page.int_at("items.{place}.id"), page.text_at("items.{place}.number")),

@@ -7,6 +7,7 @@ pub type Kind =
   | add_box
   | remove_box
   | move_box
+  | set_aside
   | claim_box
   | release_box
   | submit_box
@@ -20,7 +21,7 @@ type Pick = Int where 0 <= it < 12
 
 // What's generated. Each pick counts around whatever the series has by then. Without `volunteer`
 // the archivist acts, so that most steps are allowed.
-pub data Step { kind: Kind, volunteer: Who?, box: Pick, folder: Pick, place: Pick }
+pub data Step { kind: Kind, volunteer: Who?, box: Pick, folder: Pick, place: Pick, count: Pick }
 
 // Without `has_read_box`, the version that's sent to publish it isn't the box's current one.
 pub data Action {
@@ -29,14 +30,25 @@ pub data Action {
   box_id: Int,
   folder_id: Int,
   before: Int?,
+  count: Int = 0,
   has_read_box: Bool = true,
 }
 
 // A box as the program shows it, with each folder's id and printed number.
-pub data SeenBox { id: Int, state: State, folders: List<(Int, Text)> }
+pub data SeenBox { id: Int, state: State, set_aside: Int, spare: Int, folders: List<(Int, Text)> }
 
 pub type State = free | held(Who) | handed_in | frozen
-data ModelBox { id: Int, state: State = :free, folders: List<Int> = [] }
+
+// Once it's published, earlier boxes can have the whole numbers up to `whole_below`, and later ones
+// those after `last_whole`.
+data ModelBox {
+  id: Int,
+  state: State = :free,
+  folders: List<Int> = [],
+  count: Int = 0,
+  whole_below: Int = 0,
+  last_whole: Int = 0,
+}
 
 pub type Model { boxes: List<ModelBox> = [], cited: Map<Int, Text> = Map() }
 
@@ -44,7 +56,7 @@ pub fn Model.new() -> Model { Model {} }
 
 // Three boxes with two folders each. Ann has the first and Bo the second.
 pub fn opening_steps() -> List<Step> {
-  step = Step { kind: :add_box, volunteer: none, box: 0, folder: 0, place: 0 }
+  step = Step { kind: :add_box, volunteer: none, box: 0, folder: 0, place: 0, count: 0 }
   var steps: List<Step> = [step, step, step]
   for at in 0..6 { steps.push(Step { ..step, kind: :add_folder, box: at % 3 }) }
   steps + [
@@ -78,6 +90,7 @@ pub fn Model.action_for(self, step: Step) -> Action {
     box_id,
     folder_id: pick(@boxes.flat_map(box => copy box.folders), step.folder),
     before: neighbours.get(step.place % (neighbours.size + 1)),
+    count: step.count,
     has_read_box: step.place < 9,
   }
 }
@@ -93,6 +106,7 @@ pub fn Model.allows(self, action: Action) -> Bool {
     :add_box => is_archivist
     :remove_box => is_archivist and box.folders.is_empty()
     :move_box => is_archivist and box.state != :frozen
+    :set_aside => is_archivist and box.state != :frozen
     :claim_box => box.state == :free or box.state == :held(action.who)
     :release_box | :submit_box => may_edit and box.state != :frozen
     :publish_box =>
@@ -112,10 +126,11 @@ pub fn Model.apply(edit self, action: Action, new_id: Int) {
     :add_box | :describe_folder => {}
     :remove_box => _ = @boxes.remove(at)
     :move_box => if action.before != action.box_id { @shelve(@boxes.remove(at), action.before) }
+    :set_aside => @boxes[at].count = action.count
     :claim_box => @boxes[at].state = :held(action.who)
     :release_box => @boxes[at].state = :free
     :submit_box => @boxes[at].state = :handed_in
-    :publish_box => @boxes[at].state = :frozen
+    :publish_box => if @boxes[at].state != :frozen { @freeze(at) }
     :add_folder => @boxes[at].file(new_id, action.before)
     :remove_folder => @take_out(action.folder_id)
     :move_folder => if action.before != action.folder_id {
@@ -123,6 +138,41 @@ pub fn Model.apply(edit self, action: Action, new_id: Int) {
       @boxes[at].file(action.folder_id, action.before)
     }
   }
+}
+
+// The unpublished boxes `from..to`, which have the whole numbers after `low` and up to `high`.
+data Stretch { from: Int, to: Int, low: Int, high: Int }
+
+fn Model.stretch_of(self, at: Int) -> Stretch {
+  var from = at, to = at
+  while from > 0 and @boxes[from - 1].state != :frozen { from -= 1 }
+  while to < @boxes.size and @boxes[to].state != :frozen { to += 1 }
+  Stretch {
+    from,
+    to,
+    low: @boxes.get(from - 1)?.last_whole else 0,
+    high: @boxes.get(to)?.whole_below else Int.max_value(),
+  }
+}
+
+fn ModelBox.wanted(self) -> Int { max(@count - @folders.size, 0) }
+
+// The stretch's folders have first call on its numbers, and then its boxes do, in shelf order.
+fn Model.spare(self, at: Int) -> Int {
+  if @boxes[at].state == :frozen { return 0 }
+  Stretch { from, to, low, high } = @stretch_of(at)
+  left = high - low - @boxes[from..to].sum(box => box.folders.size)
+  (left - @boxes[from..at].sum(box => box.wanted())).clamp(0, @boxes[at].wanted())
+}
+
+fn Model.freeze(edit self, at: Int) {
+  Stretch { from, low, high, .. } = @stretch_of(at)
+  var before = low
+  for earlier in from..at { before += @boxes[earlier].folders.size + @spare(earlier) }
+  @boxes[at].whole_below = min(before, high)
+  @boxes[at].last_whole = min(before + @boxes[at].folders.size, high)
+  @boxes[at].state = :frozen
+  @boxes[at].count = 0
 }
 
 fn Model.shelve(edit self, take box: ModelBox, before: Int?) {
@@ -148,6 +198,7 @@ pub fn Model.check(edit self, seen: [SeenBox]) {
     == @boxes.map(box => (box.id, box.state, copy box.folders))
 
   for at, box in seen {
+    expect box.set_aside == @boxes[at].count and box.spare == @spare(at)
     if @boxes[at].state != :frozen { continue }
     was_published = box.folders.any(((id, _)) => @cited.has(id))
     for (id, printed) in box.folders {
@@ -159,19 +210,24 @@ pub fn Model.check(edit self, seen: [SeenBox]) {
   shelf_order = seen.flat_map(box => copy box.folders)
   expect shelf_order.count(((id, _)) => @cited.has(id)) == @cited.size
 
-  var previous = sort_key("0")
-  for at, (id, printed) in shelf_order {
-    expect previous < sort_key(printed)
+  var previous = sort_key("0"), passed = 0
+  for box in seen {
+    for (id, printed) in box.folders {
+      expect previous < sort_key(printed)
 
-    // An unpublished folder has the next whole number, unless a published one leaves no room.
-    if not @cited.has(id) {
-      next = "{previous.0 + 1}"
-      has_room = shelf_order[at..].all(
-        ((later, number)) => not @cited.has(later) or sort_key(next) < sort_key(number)
-      )
-      expect if has_room { printed == next } else { sort_key(printed).0 == previous.0 }
+      // An unpublished folder has the next whole number, unless a published one leaves no room.
+      if not @cited.has(id) {
+        next = "{previous.0 + 1}"
+        has_room = shelf_order[passed..].all(
+          ((later, number)) => not @cited.has(later) or sort_key(next) < sort_key(number)
+        )
+        expect if has_room { printed == next } else { sort_key(printed).0 == previous.0 }
+      }
+
+      previous = sort_key(printed)
+      passed += 1
     }
 
-    previous = sort_key(printed)
+    if box.spare > 0 { previous = sort_key("{previous.0 + box.spare}") }
   }
 }

@@ -83,6 +83,10 @@ pub fn folder_list(client: TestClient, box_id: Int) -> Text {
     .join(", ")
 }
 
+pub fn set_aside(client: TestClient, box_id: Int, count: Int) -> Reply {
+  client.post("/boxes/{box_id}/set-aside", json.object().put("count", count).finish())
+}
+
 pub fn version_of(client: TestClient, box_id: Int) -> Text {
   client.get("/boxes/{box_id}/folders").text_at("version")
 }

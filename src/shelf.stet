@@ -1,6 +1,6 @@
 // A series' boxes and folders in shelf order, and every change that can be made to them. Nothing
 // here knows about requests or tables.
-part shelf_ids, shelf_lemmas, shelf_numbering, shelf_places
+part shelf_ids, shelf_lemmas, shelf_numbering, shelf_places, shelf_spare
 
 import error
 import ./numbers { Number }
@@ -14,15 +14,27 @@ pub data User { id: Text, is_archivist: Bool }
 pub type Stage = unprocessed | claimed(Text) | in_review | published
 
 pub data Folder { id: Int, number: Number }
-pub data Box { id: Int, label: Text, stage: Stage = :unprocessed, folders: List<Folder> = [] }
+
+pub type Count = Int where 0 <= it <= 1_000
+
+// `set_aside` is how many numbers the box should have in all. `spare` is how many unused ones it
+// really has after its last folder, which is worked out along with the folders' numbers.
+pub data Box {
+  id: Int,
+  label: Text,
+  stage: Stage = :unprocessed,
+  folders: List<Folder> = [],
+  set_aside: Count = 0,
+  spare: Count = 0,
+}
 
 // A series as one user has opened it. Each method acts as that user.
 pub type Shelf { user: User, pub readonly boxes: List<Box> }
   claim is_in_order(@boxes)
   claim has_distinct_ids(@boxes)
   claim every method { @user == old @user }
-  // Numbers run on, as they do on an empty shelf. This isn't asked of a series that's opened, so
-  // that one which was numbered by hand can still be changed.
+  // Numbers run on and spare ones are shared out, as on an empty shelf. This isn't asked of a
+  // series that's opened, so that one which was numbered by hand can still be changed.
   claim every method {
     if runs_on(old @boxes) { runs_on(@boxes) }
   }
@@ -68,6 +80,12 @@ pub type Shelf { user: User, pub readonly boxes: List<Box> }
       @boxes.any(later => later.id == box.id and later.stage == box.stage)
     }
   }
+  // No other change touches a count.
+  claim every method except [set_aside, publish_box, remove_box] {
+    every box in old @boxes {
+      @boxes.any(later => later.id == box.id and later.set_aside == box.set_aside)
+    }
+  }
   // A volunteer can only claim an unprocessed box, and then edit its folders or give it up.
   claim every method {
     @user.is_archivist or respects_boxes(old @boxes, @boxes, @user.id)
@@ -108,6 +126,7 @@ spec fn is_respected(before: Box, after: Box, volunteer: Text) -> Bool {
   is_given_up = is_theirs and after.stage is :unprocessed | :in_review
   after.id == before.id
     and after.label == before.label
+    and after.set_aside == before.set_aside
     and (after.stage == before.stage or is_taken_up or is_given_up)
     and (is_theirs or has_same_folders(before.folders, after.folders))
 }
@@ -157,7 +176,10 @@ pub fn Shelf.remove_box(edit self, id: Int) {
       box.id == id and box.stage is not :published and box.folders.is_empty()
     })
 
-  claim if succeeds { @boxes == (old @boxes).filter(box => box.id != id) }
+  claim if succeeds {
+    rest = (old @boxes).filter(box => box.id != id)
+    if has_spare(old @boxes, id) { is_only_renumbered(rest, @boxes) } else { @boxes == rest }
+  }
 
   @user.check_is_archivist()
   at = find_box(@boxes, id)
@@ -166,8 +188,38 @@ pub fn Shelf.remove_box(edit self, id: Int) {
     fail error.conflict("Only an empty box can be removed.", code: "not_empty")
   }
 
-  _ = @boxes.remove(at)
-  proof empty_box_is_passed_over(@boxes, old @boxes, at)
+  removed = @boxes.remove(at)
+  if removed.spare > 0 {
+    renumber(edit @boxes)
+  } else {
+    proof empty_box_is_passed_over(@boxes, old @boxes, at)
+  }
+}
+
+// Says how many numbers an unpublished box should have in all.
+pub fn Shelf.set_aside(edit self, id: Int, count: Count) {
+  claim succeeds
+    == (@user.is_archivist
+      and any box in old @boxes { box.id == id and box.stage is not :published })
+  claim if succeeds {
+    every at, box in old @boxes {
+      differs_only_in_numbers(
+        if box.id == id { Box { ..box, set_aside: count } } else { box },
+        @boxes[at],
+      )
+    }
+  }
+
+  // It never changes a published number.
+  claim every at, box in old @boxes { box.stage is not :published or @boxes.get(at) == box }
+
+  @user.check_is_archivist()
+  at = find_box(@boxes, id)
+  @boxes[at].check_not_published()
+  if count == @boxes[at].set_aside { return }
+
+  @boxes[at].set_aside = count
+  renumber(edit @boxes)
 }
 
 // Puts an unpublished box in front of the box `before`, or else at the end.
@@ -254,8 +306,8 @@ fn Shelf.hand_over(edit self, id: Int, take stage: Stage) {
   @boxes[at].stage = stage
 }
 
-// Freezes the box's numbers as they stand, and ends any claim. It can't be undone. `reviewed` is
-// the version that the user read, and `current` is the one that the box has now.
+// Freezes the box's numbers as they stand, gives up its spare ones, and ends any claim. It can't be
+// undone. `reviewed` is the version that the user read, and `current` is the one that it has now.
 pub fn Shelf.publish_box(edit self, id: Int, reviewed: Str, current: Str) {
   claim succeeds
     == (@user.is_archivist and any box in old @boxes {
@@ -266,8 +318,20 @@ pub fn Shelf.publish_box(edit self, id: Int, reviewed: Str, current: Str) {
 
   // What wasn't read is never frozen, and nobody loses a claim over it.
   claim if reviewed != current { @boxes == old @boxes }
-  claim if succeeds { has_only_restaged(old @boxes, @boxes, id, :published) }
-  claim every at, box in old @boxes { @boxes.get(at)?.folders == box.folders }
+  claim if succeeds {
+    every at, box in old @boxes {
+      if box.stage is :published {
+        @boxes[at] == box
+      } else if box.id == id {
+        @boxes[at] == Box { ..box, stage: :published, set_aside: 0, spare: 0 }
+      } else if has_spare(old @boxes, id) {
+        differs_only_in_numbers(box, @boxes[at])
+      } else {
+        @boxes[at] == box
+      }
+    }
+  }
+
   claim if succeeds {
     @user.is_archivist and @boxes.any(box => box.id == id and box.stage is :published)
   }
@@ -285,9 +349,16 @@ pub fn Shelf.publish_box(edit self, id: Int, reviewed: Str, current: Str) {
     fail error.conflict("A box can't be published until it has a folder.", code: "empty")
   }
 
-  @boxes[at].stage = :published
+  if @boxes[at].stage is :published { return }
 
-  proof publishing_takes_no_room(old @boxes, @boxes, at)
+  @boxes[at].stage = :published
+  @boxes[at].set_aside = 0
+  given_up = replace(edit @boxes[at].spare, 0)
+  if given_up > 0 {
+    renumber(edit @boxes)
+  } else {
+    proof publishing_takes_no_room(old @boxes, @boxes, at)
+  }
 }
 
 // Puts a new folder in front of the folder `before`, or else at the end of the box.

@@ -227,11 +227,29 @@ test "boxes move around a published one, which stays as it is" {
   expect shelf.move_box(2, none) fails e and e.code == "published"
 }
 
+test "a series that was numbered by hand keeps its numbers until something is set aside" {
+  numbered = [1, 2, 3].map(id => Box {
+    id,
+    label: "{id}",
+    folders: [Folder { id, number: Number { whole: id * 10 } }],
+  })
+
+  var shelf = Shelf(archivist(), copy numbered)
+  shelf.add_box(4, "4", 2)
+  shelf.remove_box(4)
+  shelf.set_aside(2, 0)
+  shelf.publish_box(1, "v1", "v1")
+  expect shelf.numbering() == "10 | 20 | 30"
+  shelf.set_aside(2, 5)
+  expect shelf.numbering() == "10 | 11 | 16"
+}
+
 fn Shelf.perform(edit self, action: Action, new_id: Int) {
   match action.kind {
     :add_box => @add_box(new_id, "{new_id}", action.before)
     :remove_box => @remove_box(action.box_id)
     :move_box => @move_box(action.box_id, action.before)
+    :set_aside => @set_aside(action.box_id, action.count)
     :claim_box => @claim_box(action.box_id)
     :release_box => @release_box(action.box_id)
     :submit_box => @submit_box(action.box_id)
@@ -263,6 +281,8 @@ fn check_against_model(steps: [Step]) {
         :in_review => :handed_in
         :published => :frozen
       },
+      set_aside: box.set_aside,
+      spare: box.spare,
       folders: box.folders.map(folder => (folder.id, "{folder.number}")),
     }))
   }
@@ -284,5 +304,6 @@ test "a shelf agrees with the model over a long run" (seed: u8) {
     box: rng.below(12),
     folder: rng.below(12),
     place: rng.below(12),
+    count: rng.below(12),
   }))
 }

@@ -7,9 +7,9 @@ proof fn empty_box_is_passed_over(fewer: [Box], more: [Box], empty: Int) {
   require every at in empty..fewer.size { more[at + 1] == fewer[at] }
   claim runs_on(fewer) == runs_on(more)
 
-  prove every at in 0..=empty { number_before(more, at) == number_before(fewer, at) }
+  prove every at in 0..=empty { whole_before(more, at) == whole_before(fewer, at) }
 
-  prove every at in empty..=fewer.size { number_before(more, at + 1) == number_before(fewer, at) }
+  prove every at in empty..=fewer.size { whole_before(more, at + 1) == whole_before(fewer, at) }
   prove every at in 0..=fewer.size, whole: Int {
     is_whole_free(whole, fewer, at)
       == is_whole_free(whole, more, if at <= empty { at } else { at + 1 })
@@ -38,7 +38,7 @@ proof fn publishing_takes_no_room(before: [Box], after: [Box], published: Int) {
 proof fn counts_up_to_box(boxes: [Box], at: Int) {
   require runs_on(boxes), every box in boxes { box.stage is not :published }
   require 0 <= at <= boxes.size
-  claim number_before(boxes, at).whole == boxes[..at].sum(box => box.folders.size)
+  claim whole_before(boxes, at) == boxes[..at].sum(box => max(box.folders.size, box.set_aside))
 
   if at > 0 {
     counts_up_to_box(boxes, at - 1)
@@ -51,7 +51,7 @@ proof fn counts_up_to_box(boxes: [Box], at: Int) {
 proof fn counts_within_box(boxes: [Box], at: Int, place: Int) {
   require runs_on(boxes), every box in boxes { box.stage is not :published }
   require 0 <= at < boxes.size and 0 <= place < boxes[at].folders.size
-  claim boxes[at].folders[place].number.whole == number_before(boxes, at).whole + place + 1
+  claim boxes[at].folders[place].number.whole == whole_before(boxes, at) + place + 1
 
   if place > 0 { counts_within_box(boxes, at, place - 1) }
 }

@@ -7,26 +7,29 @@ pub spec fn is_in_order(boxes: [Box]) -> Bool {
     and every a in 0..boxes.size, b in a + 1..boxes.size { precedes(boxes[a], boxes[b]) }
 }
 
-// Each unpublished folder follows the one before it on the shelf, in whichever box that is.
+// Each unpublished folder follows the folder or the spare number before it on the shelf, in
+// whichever box that is, and each unpublished box has just the spare numbers that it's due.
 spec fn runs_on(boxes: [Box]) -> Bool {
   every at, box in boxes {
-    box.stage is :published or runs_on_from(number_before(boxes, at), box.folders, boxes, at + 1)
+    box.stage is :published
+      or (runs_on_from(whole_before(boxes, at), box.folders, boxes, at + 1)
+        and has_its_spare(boxes, at))
   }
 }
 
-spec fn runs_on_from(after: Number, folders: [Folder], boxes: [Box], later: Int) -> Bool {
+spec fn runs_on_from(after: Int, folders: [Folder], boxes: [Box], later: Int) -> Bool {
   every place, folder in folders {
-    previous = if place == 0 { after } else { folders[place - 1].number }
-    follows(previous, folder.number, is_whole_free(previous.whole + 1, boxes, later))
+    previous = if place == 0 { after } else { folders[place - 1].number.whole }
+    follows(previous, folder.number, is_whole_free(previous + 1, boxes, later))
   }
 }
 
 // It's the next whole number if there's room for that, and only otherwise a suffixed one.
-spec fn follows(previous: Number, number: Number, has_room: Bool) -> Bool {
+spec fn follows(previous: Int, number: Number, has_room: Bool) -> Bool {
   if has_room {
-    number.whole == previous.whole + 1 and number.suffix == ""
+    number.whole == previous + 1 and number.suffix == ""
   } else {
-    number.whole == previous.whole and number.suffix != ""
+    number.whole == previous and number.suffix != ""
   }
 }
 
@@ -47,14 +50,17 @@ spec fn is_whole_below(whole: Int, number: Number) -> Bool {
   whole < number.whole or (whole == number.whole and number.suffix != "")
 }
 
-// The last number in the boxes in front of this place on the shelf.
-spec fn number_before(boxes: [Box], at: Int) -> Number {
-  if not (0 < at <= boxes.size) { return numbers.start() }
-  if boxes[at - 1].folders.last() is some(folder) {
-    folder.number
+// The last whole number that the boxes in front of this place on the shelf use or have spare.
+spec fn whole_before(boxes: [Box], at: Int) -> Int {
+  if not (0 < at <= boxes.size) { return 0 }
+  box = boxes[at - 1]
+  used = if box.folders.last() is some(folder) {
+    folder.number.whole
   } else {
-    number_before(boxes, at - 1)
+    whole_before(boxes, at - 1)
   }
+
+  if box.stage is :published { used } else { used + box.spare }
 }
 
 // Like `is_in_order`, of the published boxes alone.
@@ -103,15 +109,17 @@ spec fn differs_only_in_numbers(before: Box, after: Box) -> Bool {
   after.id == before.id
     and after.label == before.label
     and after.stage == before.stage
+    and after.set_aside == before.set_aside
     and has_same_folders(before.folders, after.folders)
 }
 
-// Until a box is published, the finding aid counts 1, 2, 3 with no gap and no suffix.
+// Until a box is published, the finding aid counts 1, 2, 3 with no suffix. Its only gaps make boxes
+// up to their counts.
 pub proof fn unpublished_series_counts_from_one(boxes: [Box], at: Int, place: Int) {
   require runs_on(boxes), every box in boxes { box.stage is not :published }
   require 0 <= at < boxes.size and 0 <= place < boxes[at].folders.size
   claim boxes[at].folders[place].number.whole
-    == boxes[..at].sum(box => box.folders.size) + place + 1
+    == boxes[..at].sum(box => max(box.folders.size, box.set_aside)) + place + 1
   claim boxes[at].folders[place].number.suffix == ""
 
   counts_up_to_box(boxes, at)
@@ -143,7 +151,7 @@ fn check_order(boxes: [Box]) {
   }
 }
 
-// Gives new numbers to the folders of unpublished boxes, around those that are frozen.
+// Gives unpublished boxes new folder numbers and spare ones, around those that are frozen.
 fn renumber(edit boxes: List<Box>) {
   proved require is_frozen_in_order(boxes)
   claim is_in_order(boxes) and runs_on(boxes)
@@ -157,10 +165,10 @@ fn renumber(edit boxes: List<Box>) {
   for at in 0..boxes.size {
     invariant is_in_order(boxes[..at]) and ends_by(boxes[..at], last) and numbers.start() <= last
     invariant is_below_frozen(last, old boxes, at)
-    invariant last == number_before(boxes, at)
+    invariant last.whole == whole_before(boxes, at)
     invariant every done in 0..at {
       boxes[done].stage is :published
-        or runs_on_from(number_before(boxes, done), boxes[done].folders, old boxes, done + 1)
+        or runs_on_from(whole_before(boxes, done), boxes[done].folders, old boxes, done + 1)
     }
 
     invariant every other, box in old boxes {
@@ -171,9 +179,12 @@ fn renumber(edit boxes: List<Box>) {
       limit = first_frozen(boxes, at + 1)
       spec before = boxes
       last = run_on(edit boxes[at].folders, last, limit)
+      spare = spare_after(boxes, at, last, limit)
+      boxes[at].spare = spare
+      if spare > 0 { last = Number { whole: last.whole + spare } }
 
       // Renumbering this box doesn't change the number that it, or any earlier box, runs on from.
-      prove every done in 0..=at { number_before(boxes, done) == number_before(before, done) }
+      prove every done in 0..=at { whole_before(boxes, done) == whole_before(before, done) }
     } else if boxes[at].folders.last() is some(folder) {
       last = folder.number
     }
@@ -207,7 +218,7 @@ fn run_on(edit folders: List<Folder>, after: Number, limit: Number?) -> Number {
   claim result == (folders.last()?.number else after)
   claim every place, folder in folders {
     previous = if place == 0 { after } else { folders[place - 1].number }
-    follows(previous, folder.number, has_room(previous.whole + 1, limit))
+    follows(previous.whole, folder.number, has_room(previous.whole + 1, limit))
   }
 
   var last = after

@@ -21,6 +21,14 @@ spec fn has_only_restaged(before: [Box], after: [Box], id: Int, stage: Stage) ->
   }
 }
 
+spec fn is_only_renumbered(before: [Box], after: [Box]) -> Bool {
+  after.size == before.size and every at, box in before { differs_only_in_numbers(box, after[at]) }
+}
+
+spec fn has_spare(boxes: [Box], id: Int) -> Bool {
+  any box in boxes { box.id == id and box.spare > 0 }
+}
+
 spec fn is_editor(user: User, box: Box) -> Bool {
   user.is_archivist or (box.stage is :claimed(claimant) and claimant == user.id)
 }

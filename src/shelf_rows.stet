@@ -5,14 +5,22 @@ import error
 import json { Json }
 import sql { Row }
 import ./numbers { Number }
-import ./shelf { Box, Folder, Shelf, Stage, User }
+import ./shelf { Box, Count, Folder, Shelf, Stage, User }
 
 // A Stage without its claimant, as it's stored and sent.
 pub type Status = unprocessed | claimed | in_review | published
 pub Status is Json
 pub Status is Row
 
-pub data BoxRow { position: Int, label: Text, status: Status, claimant: Text? }
+pub data BoxRow {
+  position: Int,
+  label: Text,
+  status: Status,
+  claimant: Text?,
+  set_aside: Count,
+  spare: Count,
+}
+
 pub BoxRow is Row
 
 pub data FolderRow { box_id: Int, number: Number }
@@ -82,12 +90,15 @@ spec fn stores_boxes(rows: Map<Int, BoxRow>, boxes: [Box]) -> Bool {
 }
 
 spec fn is_row_of(row: BoxRow, box: Box) -> Bool {
-  row.label == box.label and match box.stage {
-    :unprocessed => row.status is :unprocessed
-    :claimed(id) => row.status is :claimed and row.claimant == id
-    :in_review => row.status is :in_review
-    :published => row.status is :published
-  }
+  row.label == box.label
+    and row.set_aside == box.set_aside
+    and row.spare == box.spare
+    and match box.stage {
+      :unprocessed => row.status is :unprocessed
+      :claimed(id) => row.status is :claimed and row.claimant == id
+      :in_review => row.status is :in_review
+      :published => row.status is :published
+    }
 }
 
 spec fn stores_folders(rows: Map<Int, FolderRow>, boxes: [Box]) -> Bool {
@@ -143,7 +154,8 @@ pub fn Rows.to_boxes(self) -> List<Box> {
 
     var folders = copy contents.get(entry.key) else []
     folders.sort_with((a, b) => a.number < b.number)
-    boxes.push(Box { id: entry.key, label: entry.value.label, stage: entry.value.stage(), folders })
+    BoxRow { label, set_aside, spare, .. } = entry.value
+    boxes.push(Box { id: entry.key, label, stage: entry.value.stage(), folders, set_aside, spare })
   }
 
   boxes
@@ -269,5 +281,12 @@ fn BoxRow.of(box: Box, position: Int) -> BoxRow {
   }
 
   claimant: Text? = if box.stage is :claimed(id) { id } else { none }
-  BoxRow { position, label: box.label, status, claimant }
+  BoxRow {
+    position,
+    label: box.label,
+    status,
+    claimant,
+    set_aside: box.set_aside,
+    spare: box.spare,
+  }
 }

@@ -11,7 +11,7 @@ fn four_boxes() -> List<Box> {
       stage: :claimed("ann"),
       folders: [folder(5, 9, ""), folder(1, 10, "")],
     },
-    Box { id: 2, label: "2" },
+    Box { id: 2, label: "2", set_aside: 5, spare: 1 },
     Box {
       id: 9,
       label: "3",

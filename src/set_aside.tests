@@ -1,0 +1,142 @@
+// Setting numbers aside, through the whole server.
+import server/scenarios { Reply, TestClient, kill, start }
+import ./scene {
+  add_folders, add_series, folder_list, publish, publish_version, set_aside, signed_in, version_of,
+  volunteer, with_server,
+}
+
+with scenarios
+
+// Returns the archivist, who has given the empty boxes 1, 2 and 3 these counts.
+fn set_up(counts: [Int]) -> TestClient {
+  archivist = signed_in("archivist")
+  add_series(archivist, boxes: 3)
+  for at, count in counts {
+    expect set_aside(archivist, at + 1, count).int_at("set_aside") == count
+  }
+
+  archivist
+}
+
+fn fill(client: TestClient, box_id: Int, count: Int) {
+  for _ in 0..count { add_folders(client, box_id, ["F"]) }
+}
+
+// Each box's numbers and then its spare ones, as in "1 2 +3 | 6".
+fn numbering(client: TestClient) -> Text {
+  listed = client.get("/series/1/boxes")
+  List
+    .filled_by(listed.int_at("items.size"), at => {
+      numbers =
+        folder_list(client, listed.int_at("items.{at}.id")).replace(" F", "").replace(",", "")
+      spare = listed.int_at("items.{at}.spare")
+      if spare == 0 { numbers } else { copy "{numbers} +{spare}".trim() }
+    })
+    .join(" | ")
+}
+
+// A box's set_aside, spare, folder_count, first_number and last_number.
+fn shown(box: Reply) -> Text {
+  expect box.status() is 200 | 201
+  ["set_aside", "spare", "folder_count", "first_number", "last_number"]
+    .map(name => box.json_at(name))
+    .join(" ")
+}
+
+fn is_refused(reply: Reply, code: Str) -> Bool {
+  reply.status() == 409 and reply.text_at("code") == code
+}
+
+test "a later box keeps its numbers and its version while an earlier one fills its count" {
+  with_server(() => {
+    archivist = set_up([60])
+    fill(archivist, 2, 5)
+    expect numbering(archivist) == "+60 | 61 62 63 64 65 | "
+    version = version_of(archivist, 2)
+    ann = volunteer(archivist, "ann")
+    expect ann.post("/boxes/1/claim", "").status() == 200
+    fill(ann, 1, 40)
+    kill()
+    start([])
+    expect shown(ann.get("/boxes/1")) == `60 20 40 "1" "40"`
+
+    expect publish_version(archivist, 2, version).status() == 200
+    expect shown(publish(archivist, 1)) == `0 0 40 "1" "40"`
+    expect archivist.post("/boxes/1/folders", `{"title":"F"}`).text_at("number") == "40a"
+    expect shown(archivist.get("/boxes/2")) == `0 0 5 "61" "65"`
+  })
+}
+
+test "the boxes after a published one close up" {
+  with_server(() => {
+    archivist = set_up([10, 10, 10])
+    for at, count in [4, 3, 2] { fill(archivist, at + 1, count) }
+    expect numbering(archivist) == "1 2 3 4 +6 | 11 12 13 +7 | 21 22 +8"
+    version = version_of(archivist, 2)
+    expect publish(archivist, 1).status() == 200
+    expect numbering(archivist) == "1 2 3 4 | 5 6 7 +7 | 15 16 +8"
+    expect is_refused(publish_version(archivist, 2, version), "box_changed")
+  })
+}
+
+test "folders have first call on a stretch's numbers, and a short box gets its spare ones back" {
+  with_server(() => {
+    archivist = set_up([5, 5])
+    fill(archivist, 3, 1)
+    expect publish(archivist, 3).status() == 200
+    fill(archivist, 1, 2)
+    expect numbering(archivist) == "1 2 +3 | +5 | 11"
+    fill(archivist, 2, 7)
+    expect numbering(archivist) == "1 2 +1 | 4 5 6 7 8 9 10 | 11"
+    fill(archivist, 2, 2)
+    expect numbering(archivist) == "1 2 | 3 4 5 6 7 8 9 10 10a | 11"
+    for id in 4..9 { expect archivist.delete("/folders/{id}").status() == 204 }
+    expect numbering(archivist) == "1 2 +3 | 6 7 8 9 +1 | 11"
+  })
+}
+
+test "a count moves with its box, and goes when the box is deleted" {
+  with_server(() => {
+    archivist = set_up([10])
+    for id in [2, 3] { fill(archivist, id, 1) }
+    expect archivist.get("/series/1/folders.csv").body.lines()[1..]
+      == ["2,11,F,undated,,provisional", "3,12,F,undated,,provisional"]
+
+    expect archivist.post("/boxes/1/move", `{"before":3}`).status() == 200
+    expect numbering(archivist) == "1 | +10 | 12"
+    expect publish(archivist, 2).status() == 200
+    expect shown(archivist.post("/boxes/1/move", `{"before":2}`)) == "10 0 0 null null"
+    expect numbering(archivist) == " | 1 | 2"
+    expect archivist.post("/boxes/1/move", `{"before":3}`).status() == 200
+    expect numbering(archivist) == "1 | +10 | 12"
+    expect archivist.delete("/boxes/1").status() == 204
+    expect numbering(archivist) == "1 | 2"
+  })
+}
+
+test "only the archivist sets aside, from 0 to 1,000 numbers, for an unpublished box" {
+  with_server(() => {
+    archivist = set_up([])
+    ann = volunteer(archivist, "ann")
+    expect shown(ann.post("/boxes/1/claim", "")) == "0 0 0 null null"
+    expect set_aside(ann, 1, 5).status() == 403
+    for body in [
+      `{"count":-1}`,
+      `{"count":1001}`,
+      `{}`,
+      "",
+      `{"count":null}`,
+      `{"count":1.5}`,
+      `{"count":"5"}`,
+    ] {
+      expect archivist.post("/boxes/1/set-aside", body).status() == 400
+      expect ann.post("/boxes/1/set-aside", body).status() == 403
+    }
+
+    expect shown(set_aside(archivist, 1, 1_000)) == "1000 1000 0 null null"
+    expect archivist.post("/boxes/2/folders", `{"title":"F"}`).text_at("number") == "1001"
+    expect publish(archivist, 2).status() == 200
+    expect is_refused(set_aside(archivist, 2, 0), "published")
+    expect set_aside(archivist, 9, 5).status() == 404
+  })
+}
