@@ -3,8 +3,8 @@ import tasks
 import server/scenarios { TestClient, anonymous, checkpoint, consistently, move_clock, start }
 import server/two_worlds
 import ./scene {
-  add_series, address_of, choose_password, mailed_code, signed_in, try_login, volunteer,
-  with_server,
+  add_series, address_of, choose_password, mailed_code, publish_version, signed_in, try_login,
+  volunteer, with_server,
 }
 
 with scenarios
@@ -203,6 +203,7 @@ test "only the archivist can tell whether an address has been invited" {
     )
     _ = anonymous().post("/forgot-password", address_of("ann"))
     _ = try_login("ann", "a wrong password")
+    for outsider in [bo, anonymous()] { _ = publish_version(outsider, 1, "ann@example.org") }
   })
 }
 

@@ -70,13 +70,13 @@ pub fn check_exists(edit tx: Tx, id: Int) {
 fn view(edit tx: Tx, id: Int) -> BoxView { error.found(views(edit tx, "box.id = {id}").first()) }
 
 type Label = Text where it.char_count() <= 40, not unicode.trim(it).is_empty(), "can't be blank"
-data NewBox is Json { label: Label, before: Int? }
+data NewBox is Json { label: Label, before: Int?, set_aside: Count = 0 }
 
 fn add_box(caller: MaybeStaff<Text>, edit tx: Tx, id: Int, new: NewBox) -> Created<BoxView> {
   series.check_exists(edit tx, id)
   box_id = shelving.new_box_id(edit tx)
   shelving.change_shelf(edit tx, id, user_of(caller), shelf => {
-    shelf.add_box(box_id, unicode.trim(new.label), new.before)
+    shelf.add_box(box_id, unicode.trim(new.label), new.before, new.set_aside)
   })
 
   Created(view(edit tx, box_id))

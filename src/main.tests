@@ -17,7 +17,10 @@ fn send(client: TestClient, action: Action, label: Str) -> Reply {
   var body = json.object()
   if action.before is some(id) { body = body.put("before", id) }
   match action.kind {
-    :add_box => client.post("/series/1/boxes", body.put("label", label).finish())
+    :add_box => client.post(
+      "/series/1/boxes",
+      body.put("label", label).put("set_aside", action.count).finish(),
+    )
     :remove_box => client.delete(box)
     :move_box => client.post("{box}/move", body.finish())
     :set_aside => set_aside(client, action.box_id, action.count)

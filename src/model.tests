@@ -90,14 +90,17 @@ pub fn Model.action_for(self, step: Step) -> Action {
     box_id,
     folder_id: pick(@boxes.flat_map(box => copy box.folders), step.folder),
     before: neighbours.get(step.place % (neighbours.size + 1)),
-    count: step.count,
+    count: if step.kind is :add_box { max(step.count - 5, 0) } else { step.count },
     has_read_box: step.place < 9,
   }
 }
 
 pub fn Model.allows(self, action: Action) -> Bool {
   is_archivist = action.who is :archivist
-  if action.kind is :add_box { return is_archivist }
+  if action.kind is :add_box {
+    return is_archivist and (action.count == 0 or @has_room(action))
+  }
+
   box = @boxes.first_where(each => each.id == action.box_id) else return false
   home = @boxes.first_where(each => each.folders.has(action.folder_id))?.state
   may_edit = is_archivist or box.state == :held(action.who)
@@ -106,7 +109,8 @@ pub fn Model.allows(self, action: Action) -> Bool {
     :add_box => is_archivist
     :remove_box => is_archivist and box.folders.is_empty()
     :move_box => is_archivist and box.state != :frozen
-    :set_aside => is_archivist and box.state != :frozen
+    :set_aside =>
+      is_archivist and box.state != :frozen and (action.count <= box.count or @has_room(action))
     :claim_box => box.state == :free or box.state == :held(action.who)
     :release_box | :submit_box => may_edit and box.state != :frozen
     :publish_box =>
@@ -120,7 +124,10 @@ pub fn Model.allows(self, action: Action) -> Bool {
 
 // `new_id` is the id that the program gave to an added box or folder.
 pub fn Model.apply(edit self, action: Action, new_id: Int) {
-  if action.kind is :add_box { return @shelve(ModelBox { id: new_id }, action.before) }
+  if action.kind is :add_box {
+    return @shelve(ModelBox { id: new_id, count: action.count }, action.before)
+  }
+
   at = @boxes.find_where(box => box.id == action.box_id) else panic("it was allowed")
   match action.kind {
     :add_box | :describe_folder => {}
@@ -163,6 +170,20 @@ fn Model.spare(self, at: Int) -> Int {
   Stretch { from, to, low, high } = @stretch_of(at)
   left = high - low - @boxes[from..to].sum(box => box.folders.size)
   (left - @boxes[from..at].sum(box => box.wanted())).clamp(0, @boxes[at].wanted())
+}
+
+// No box in the stretch would be short after adding this box, or setting this count.
+fn Model.has_room(self, action: Action) -> Bool {
+  id = if action.kind is :add_box { -1 } else { action.box_id }
+  var tried = copy self
+  tried.apply(action, id)
+  Stretch { from, to, .. } =
+    tried.stretch_of(tried.boxes.find_where(box => box.id == id) else panic("it's there"))
+  for at in from..to {
+    if tried.spare(at) < tried.boxes[at].wanted() { return false }
+  }
+
+  true
 }
 
 fn Model.freeze(edit self, at: Int) {

@@ -95,6 +95,52 @@ test "folders have first call on a stretch's numbers, and a short box gets its s
   })
 }
 
+test "a count isn't raised, and a box isn't added with one, if a box in that stretch would be short" {
+  with_server(() => {
+    archivist = set_up([4, 4, 4])
+    expect shown(archivist.post("/series/1/boxes", `{"label":"4"}`)) == "0 0 0 null null"
+    fill(archivist, 4, 1)
+    expect publish(archivist, 4).status() == 200
+    fill(archivist, 3, 6)
+    expect numbering(archivist) == "+4 | +2 | 7 8 9 10 11 12 | 13"
+
+    before = archivist.get("/series/1/boxes").body
+    expect is_refused(set_aside(archivist, 1, 5), "no_room")
+    expect is_refused(
+      archivist.post("/series/1/boxes", `{"label":"0","before":1,"set_aside":1}`),
+      "no_room",
+    )
+
+    // This takes no more numbers, but box 2 would still be short.
+    expect is_refused(set_aside(archivist, 3, 6), "no_room")
+    expect set_aside(archivist, 2, 4).status() == 200
+    expect archivist.get("/series/1/boxes").body == before
+
+    expect set_aside(archivist, 1, 2).status() == 200
+    expect numbering(archivist) == "+2 | +4 | 7 8 9 10 11 12 | 13"
+  })
+}
+
+test "a new box can be given a count, whatever is short in another stretch" {
+  with_server(() => {
+    archivist = set_up([0, 0, 5])
+    for id in [1, 2] { fill(archivist, id, 1) }
+    expect archivist.post("/boxes/1/submit", "").status() == 200
+    expect publish(archivist, 2).status() == 200
+    expect archivist.post("/boxes/3/move", `{"before":1}`).status() == 200
+    for count in ["-1", "1001", `"5"`] {
+      expect archivist.post("/series/1/boxes", `{"label":"4","set_aside":` + count + "}").status()
+        == 400
+    }
+
+    expect shown(archivist.post("/series/1/boxes", `{"label":"4","set_aside":3}`))
+      == "3 3 0 null null"
+    expect archivist.post("/series/1/boxes", `{"label":"5","before":1,"set_aside":0}`).status()
+      == 201
+    expect numbering(archivist) == " |  | 1 | 2 | +3"
+  })
+}
+
 test "a count moves with its box, and goes when the box is deleted" {
   with_server(() => {
     archivist = set_up([10])

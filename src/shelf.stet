@@ -142,16 +142,26 @@ pub fn Shelf.new(take user: User, take boxes: List<Box>) -> Shelf {
 }
 
 // Puts an empty box in front of the box `before`, or else at the end.
-pub fn Shelf.add_box(edit self, id: Int, label: Str, before: Int?) {
-  claim succeeds
-    == (@user.is_archivist
-      and (old @boxes).size < 1_000
-      and is_place_among(box_ids(old @boxes), before)
-      and every box in old @boxes { box.id != id and box.label != label })
+pub fn Shelf.add_box(edit self, id: Int, label: Str, before: Int?, set_aside: Count = 0) {
+  spec added = Box { id, label, set_aside }
+  spec place = place_of(box_ids(old @boxes), before)
+  spec shelved = (old @boxes)[..place] + [added] + (old @boxes)[place..]
+  spec is_allowed = (old @user).is_archivist
+    and (old @boxes).size < 1_000
+    and is_place_among(box_ids(old @boxes), before)
+    and every box in old @boxes { box.id != id and box.label != label }
+  claim if succeeds { is_allowed }
+  claim if set_aside == 0 { succeeds == is_allowed }
+  claim if set_aside > 0 and has_no_empty_published(old @boxes) {
+    succeeds == (is_allowed and has_room_for_counts(shelved, place))
+  }
+
   claim if succeeds { box_ids(@boxes) == put_in(box_ids(old @boxes), id, before) }
   claim if succeeds {
-    every box in @boxes {
-      if box.id == id { box == Box { id, label } } else { (old @boxes).has(box) }
+    if set_aside == 0 {
+      @boxes == shelved
+    } else {
+      is_only_renumbered(shelved, @boxes) and not is_any_short(@boxes, place)
     }
   }
 
@@ -166,8 +176,17 @@ pub fn Shelf.add_box(edit self, id: Int, label: Str, before: Int?) {
   }
 
   if @boxes.any(box => box.id == id) { fail id_in_use(id) }
-  @boxes.insert(at, Box { id, label })
-  proof empty_box_is_passed_over(old @boxes, @boxes, at)
+  if set_aside == 0 {
+    @boxes.insert(at, Box { id, label })
+    proof empty_box_is_passed_over(old @boxes, @boxes, at)
+    return
+  }
+
+  var boxes = copy @boxes
+  boxes.insert(at, Box { id, label, set_aside })
+  renumber(edit boxes)
+  check_none_short(boxes, at)
+  @boxes = boxes
 }
 
 pub fn Shelf.remove_box(edit self, id: Int) {
@@ -198,9 +217,26 @@ pub fn Shelf.remove_box(edit self, id: Int) {
 
 // Says how many numbers an unpublished box should have in all.
 pub fn Shelf.set_aside(edit self, id: Int, count: Count) {
-  claim succeeds
-    == (@user.is_archivist
-      and any box in old @boxes { box.id == id and box.stage is not :published })
+  claim if succeeds {
+    @user.is_archivist and (old @boxes).any(box => box.id == id and box.stage is not :published)
+  }
+
+  // Lowering or repeating a count always succeeds, and raising one does just when there's room.
+  claim every at, box in old @boxes {
+    if @user.is_archivist and box.id == id and box.stage is not :published {
+      if count <= box.set_aside {
+        succeeds
+      } else if has_no_empty_published(old @boxes) {
+        succeeds
+          == has_room_for_counts((old @boxes).with_item_at(at, Box { ..box, set_aside: count }), at)
+      }
+    }
+  }
+
+  claim every at, box in old @boxes {
+    if succeeds and box.id == id and count > box.set_aside { not is_any_short(@boxes, at) }
+  }
+
   claim if succeeds {
     every at, box in old @boxes {
       differs_only_in_numbers(
@@ -218,8 +254,11 @@ pub fn Shelf.set_aside(edit self, id: Int, count: Count) {
   @boxes[at].check_not_published()
   if count == @boxes[at].set_aside { return }
 
-  @boxes[at].set_aside = count
-  renumber(edit @boxes)
+  var boxes = copy @boxes
+  boxes[at].set_aside = count
+  renumber(edit boxes)
+  if count > @boxes[at].set_aside { check_none_short(boxes, at) }
+  @boxes = boxes
 }
 
 // Puts an unpublished box in front of the box `before`, or else at the end.

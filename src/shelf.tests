@@ -246,7 +246,7 @@ test "a series that was numbered by hand keeps its numbers until something is se
 
 fn Shelf.perform(edit self, action: Action, new_id: Int) {
   match action.kind {
-    :add_box => @add_box(new_id, "{new_id}", action.before)
+    :add_box => @add_box(new_id, "{new_id}", action.before, action.count)
     :remove_box => @remove_box(action.box_id)
     :move_box => @move_box(action.box_id, action.before)
     :set_aside => @set_aside(action.box_id, action.count)

@@ -8,8 +8,12 @@ spec fn folder_ids(box: Box) -> [Int] { box.folders.map(folder => folder.id) }
 
 // The ids, with `id` just in front of `before`, or else at the end.
 spec fn put_in(ids: [Int], id: Int, before: Int?) -> [Int] {
-  place = ids.find_where(other => before == other) else ids.size
+  place = place_of(ids, before)
   ids[..place] + [id] + ids[place..]
+}
+
+spec fn place_of(ids: [Int], before: Int?) -> Int {
+  ids.find_where(other => before == other) else ids.size
 }
 
 spec fn taken_out(ids: [Int], id: Int) -> [Int] { ids.filter(other => other != id) }

@@ -31,6 +31,51 @@ spec fn folders_ahead(boxes: [Box], from: Int) -> Int {
   boxes[from].folders.size + folders_ahead(boxes, from + 1)
 }
 
+// Both boxes are unpublished, and so are all those between them.
+spec fn share_a_stretch(boxes: [Box], a: Int, b: Int) -> Bool {
+  0 <= a < boxes.size and 0 <= b < boxes.size and every at, box in boxes {
+    if min(a, b) <= at <= max(a, b) { box.stage is not :published }
+  }
+}
+
+spec fn is_any_short(boxes: [Box], at: Int) -> Bool {
+  any other, box in boxes {
+    share_a_stretch(boxes, at, other) and box.spare < wanted_by(box)
+  }
+}
+
+// No box in this one's stretch wants a spare number, or there are whole numbers for all that they
+// ask for. This doesn't depend on how they're numbered now.
+spec fn has_room_for_counts(boxes: [Box], at: Int) -> Bool {
+  (every other, box in boxes { not share_a_stretch(boxes, at, other) or wanted_by(box) == 0 })
+    or fits_from(boxes, start_of(boxes, at))
+}
+
+spec fn fits_from(boxes: [Box], from: Int) -> Bool {
+  is_whole_free(whole_before(boxes, from) + asked_ahead(boxes, from), boxes, from)
+}
+
+// How many numbers are asked for from this place on the shelf to the end of its stretch.
+spec fn asked_ahead(boxes: [Box], from: Int) -> Int {
+  claim result >= folders_ahead(boxes, from)
+
+  if not (0 <= from < boxes.size) or boxes[from].stage is :published { return 0 }
+  max(boxes[from].folders.size, boxes[from].set_aside) + asked_ahead(boxes, from + 1)
+}
+
+spec fn start_of(boxes: [Box], at: Int) -> Int {
+  if 0 < at <= boxes.size and boxes[at - 1].stage is not :published {
+    start_of(boxes, at - 1)
+  } else {
+    at
+  }
+}
+
+// Only a row that was written by hand could be such a box.
+spec fn has_no_empty_published(boxes: [Box]) -> Bool {
+  every box in boxes { box.stage is not :published or box.folders.size > 0 }
+}
+
 // How many spare numbers the box has when there's room.
 fn Box.wanted(self) -> Count { max(@set_aside - @folders.size, 0) }
 
@@ -54,4 +99,28 @@ fn count_folders_ahead(boxes: [Box], from: Size) -> Int {
   }
 
   count
+}
+
+// Returns the place of the first box in this one's stretch.
+fn stretch_start(boxes: [Box], at: Size) -> Size {
+  if boxes[..at].find_last_where(box => box.stage is :published) is some(last) {
+    last + 1
+  } else {
+    0
+  }
+}
+
+fn check_none_short(boxes: [Box], at: Size) {
+  proved require at < boxes.size and boxes[at].stage is not :published
+  claim succeeds == not is_any_short(boxes, at)
+
+  for box in boxes[stretch_start(boxes, at)..] {
+    if box.stage is :published { return }
+    if box.spare < box.wanted() {
+      fail error.conflict(
+        "There aren't enough free numbers before the next published box.",
+        code: "no_room",
+      )
+    }
+  }
 }
