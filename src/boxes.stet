@@ -125,7 +125,7 @@ fn submit_box(caller: MaybeStaff<Text>, edit tx: Tx, id: Int) -> BoxView {
   view(edit tx, id)
 }
 
-data Review is Json { reviewed: Text }
+data Review is Json { reviewed: Text, anyway: Bool = false }
 
 // An unknown box gets 404 and a volunteer 403, whatever the body is.
 fn publish_box(
@@ -137,6 +137,7 @@ fn publish_box(
   check_exists(edit tx, id)
   user = user_of(caller)
   user.check_is_archivist()
-  shelving.publish_box(edit tx, id, user, body.read().reviewed)
+  review = body.read()
+  shelving.publish_box(edit tx, id, user, review.reviewed, review.anyway)
   view(edit tx, id)
 }

@@ -120,7 +120,7 @@ test "a published box keeps its numbers, and only the archivist adds to it or co
     add_folders(ann, 1, ["Deeds"])
     add_folders(ann, 2, ["Maps", "Wills"])
     expect publish(ann, 2).status() == 403
-    expect publish(archivist, 2).text_at("status") == "published"
+    expect publish(archivist, 2, anyway: true).text_at("status") == "published"
 
     add_folders(ann, 1, ["Leases"])
     expect archivist.post("/boxes/2/folders", `{"title":"Plans","before":3}`).status() == 201

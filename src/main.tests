@@ -30,7 +30,12 @@ fn send(client: TestClient, action: Action, label: Str) -> Reply {
     :publish_box => {
       page = client.get("{box}/folders")
       is_known = action.has_read_box and page.status() == 200
-      publish_version(client, action.box_id, if is_known { page.text_at("version") } else { label })
+      publish_version(
+        client,
+        action.box_id,
+        if is_known { page.text_at("version") } else { label },
+        action.anyway,
+      )
     }
     :add_folder => client.post("{box}/folders", body.put("title", label).finish())
     :remove_folder => client.delete(folder)
@@ -183,7 +188,7 @@ test "the numbers in a box freeze as they stood, when it's published amid other 
         () => ann.post("/boxes/1/folders", `{"title":"Deeds"}`),
         () => {
           // Each of the two changes can turn one try away.
-          expect [1, 2, 3].any(_ => publish(archivist, 2).status() == 200)
+          expect [1, 2, 3].any(_ => publish(archivist, 2, anyway: true).status() == 200)
           folder_list(archivist, 2)
         },
         () => bo.post("/boxes/2/folders", `{"title":"Wills"}`),
@@ -209,7 +214,7 @@ test "whatever fails, a retried insertion adds one folder, with its description"
     add_folders(archivist, 1, ["Deeds"])
     add_folders(archivist, 2, ["Maps"])
     add_folders(archivist, 1, ["Leases"])
-    _ = publish(archivist, 2)
+    _ = publish(archivist, 2, anyway: true)
 
     retrying = archivist.with_header("idempotency-key", "plans")
     _ = simulate(() => retrying.post("/boxes/2/folders", `{"title":"Plans"}`))

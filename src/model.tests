@@ -32,6 +32,7 @@ pub data Action {
   before: Int?,
   count: Int = 0,
   has_read_box: Bool = true,
+  anyway: Bool = false,
 }
 
 // A box as the program shows it, with each folder's id and printed number.
@@ -92,6 +93,7 @@ pub fn Model.action_for(self, step: Step) -> Action {
     before: neighbours.get(step.place % (neighbours.size + 1)),
     count: if step.kind is :add_box { max(step.count - 5, 0) } else { step.count },
     has_read_box: step.place < 9,
+    anyway: step.count < 6,
   }
 }
 
@@ -113,8 +115,10 @@ pub fn Model.allows(self, action: Action) -> Bool {
       is_archivist and box.state != :frozen and (action.count <= box.count or @has_room(action))
     :claim_box => box.state == :free or box.state == :held(action.who)
     :release_box | :submit_box => may_edit and box.state != :frozen
-    :publish_box =>
-      is_archivist and not box.folders.is_empty() and (action.has_read_box or box.state == :frozen)
+    :publish_box => is_archivist
+      and not box.folders.is_empty()
+      and (box.state == :frozen
+        or (action.has_read_box and (action.anyway or not @warns_of(box.id))))
     :add_folder => may_edit
     :remove_folder => may_describe and home != :frozen
     :move_folder => may_describe and home != :frozen and may_edit
@@ -184,6 +188,15 @@ fn Model.has_room(self, action: Action) -> Bool {
   }
 
   true
+}
+
+fn Model.warns_of(self, box_id: Int) -> Bool {
+  at = @boxes.find_where(box => box.id == box_id) else panic("it's there")
+  for earlier in @stretch_of(at).from..at {
+    if @boxes[earlier].state is :free | :held(_) and @spare(earlier) == 0 { return true }
+  }
+
+  false
 }
 
 fn Model.freeze(edit self, at: Int) {

@@ -91,11 +91,18 @@ pub fn version_of(client: TestClient, box_id: Int) -> Text {
   client.get("/boxes/{box_id}/folders").text_at("version")
 }
 
-pub fn publish_version(client: TestClient, box_id: Int, version: Str) -> Reply {
-  client.post("/boxes/{box_id}/publish", json.object().put("reviewed", version).finish())
+pub fn publish_version(
+  client: TestClient,
+  box_id: Int,
+  version: Str,
+  anyway: Bool = false,
+) -> Reply {
+  var body = json.object().put("reviewed", version)
+  if anyway { body = body.put("anyway", true) }
+  client.post("/boxes/{box_id}/publish", body.finish())
 }
 
 // Reads the box, and publishes it as it stands.
-pub fn publish(client: TestClient, box_id: Int) -> Reply {
-  publish_version(client, box_id, version_of(client, box_id))
+pub fn publish(client: TestClient, box_id: Int, anyway: Bool = false) -> Reply {
+  publish_version(client, box_id, version_of(client, box_id), anyway)
 }

@@ -1,4 +1,5 @@
 // Setting numbers aside, through the whole server.
+import json
 import server/scenarios { Reply, TestClient, kill, start }
 import ./scene {
   add_folders, add_series, folder_list, publish, publish_version, set_aside, signed_in, version_of,
@@ -138,6 +139,65 @@ test "a new box can be given a count, whatever is short in another stretch" {
     expect archivist.post("/series/1/boxes", `{"label":"5","before":1,"set_aside":0}`).status()
       == 201
     expect numbering(archivist) == " |  | 1 | 2 | +3"
+  })
+}
+
+fn warns_of(reply: Reply, label: Str) -> Bool {
+  is_refused(reply, "earlier_unfinished") and reply.text_at("error").starts_with("Box {label} is ")
+}
+
+test "publishing warns of an earlier box that would have no room, and anyway skips only that" {
+  with_server(() => {
+    archivist = set_up([])
+    for id in [2, 3] { fill(archivist, id, 1) }
+    before = archivist.get("/series/1/boxes").body
+    expect warns_of(publish(archivist, 2), "1") and warns_of(publish(archivist, 3), "1")
+    for anyway in [false, true] {
+      expect is_refused(publish_version(archivist, 2, "nonsense", anyway), "box_changed")
+      expect is_refused(publish(archivist, 1, anyway), "empty")
+    }
+
+    expect publish(volunteer(archivist, "ann"), 2, anyway: true).status() == 403
+    review = json.object().put("reviewed", version_of(archivist, 2))
+    expect warns_of(
+      archivist.post("/boxes/2/publish", (copy review).put("anyway", false).finish()),
+      "1",
+    )
+    for body in [review.put("anyway", "yes").finish(), `{"anyway":true}`] {
+      expect archivist.post("/boxes/2/publish", body).status() == 400
+    }
+
+    expect archivist.get("/series/1/boxes").body == before
+
+    expect publish(archivist, 2, anyway: true).status() == 200
+    for id in [2, 3] { expect publish(archivist, id).status() == 200 }
+    expect is_refused(set_aside(archivist, 1, 1), "no_room")
+    expect archivist.post("/boxes/1/folders", `{"title":"F"}`).text_at("number") == "0a"
+  })
+}
+
+test "a box that has filled its count is warned of until it's handed in" {
+  with_server(() => {
+    archivist = set_up([2])
+    ann = volunteer(archivist, "ann")
+    expect ann.post("/boxes/1/claim", "").status() == 200
+    fill(ann, 1, 2)
+    fill(archivist, 2, 1)
+    expect warns_of(publish(archivist, 2), "1")
+    expect shown(ann.post("/boxes/1/submit", "")) == `2 0 2 "1" "2"`
+    expect publish(archivist, 2).status() == 200
+    expect archivist.post("/boxes/2/folders", `{"title":"F","before":3}`).status() == 201
+    expect numbering(archivist) == "1 2 | 2a 3 | "
+  })
+}
+
+test "the warning names the first box that has no spare number, and comes after the other checks" {
+  with_server(() => {
+    archivist = set_up([1])
+    expect archivist.post("/series/1/boxes", `{"label":"Café 7/b","before":2}`).status() == 201
+    expect is_refused(publish(archivist, 3), "empty")
+    fill(archivist, 3, 1)
+    expect warns_of(publish(archivist, 3), `"Café 7/b"`)
   })
 }
 

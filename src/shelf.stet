@@ -347,12 +347,14 @@ fn Shelf.hand_over(edit self, id: Int, take stage: Stage) {
 
 // Freezes the box's numbers as they stand, gives up its spare ones, and ends any claim. It can't be
 // undone. `reviewed` is the version that the user read, and `current` is the one that it has now.
-pub fn Shelf.publish_box(edit self, id: Int, reviewed: Str, current: Str) {
+// `anyway` publishes it even if that leaves an unfinished box with no room to grow.
+pub fn Shelf.publish_box(edit self, id: Int, reviewed: Str, current: Str, anyway: Bool = false) {
   claim succeeds
-    == (@user.is_archivist and any box in old @boxes {
+    == (@user.is_archivist and any at, box in old @boxes {
       box.id == id
         and not box.folders.is_empty()
-        and (reviewed == current or box.stage is :published)
+        and (box.stage is :published
+          or (reviewed == current and (anyway or not is_after_cramped(old @boxes, at))))
     })
 
   // What wasn't read is never frozen, and nobody loses a claim over it.
@@ -389,6 +391,7 @@ pub fn Shelf.publish_box(edit self, id: Int, reviewed: Str, current: Str) {
   }
 
   if @boxes[at].stage is :published { return }
+  if not anyway { check_earlier_can_grow(@boxes, at) }
 
   @boxes[at].stage = :published
   @boxes[at].set_aside = 0

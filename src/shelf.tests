@@ -129,7 +129,7 @@ test "a stored series that repeats an id isn't opened" {
 fn six_folders(published: [Int]) -> Shelf {
   var shelf = with_boxes(3)
   for id in 1..=3 { shelf.fill(id, [id * 10 + 1, id * 10 + 2]) }
-  for id in published { shelf.publish_box(id, "v1", "v1") }
+  for id in published { shelf.publish_box(id, "v1", "v1", anyway: true) }
   shelf
 }
 
@@ -253,7 +253,12 @@ fn Shelf.perform(edit self, action: Action, new_id: Int) {
     :claim_box => @claim_box(action.box_id)
     :release_box => @release_box(action.box_id)
     :submit_box => @submit_box(action.box_id)
-    :publish_box => @publish_box(action.box_id, if action.has_read_box { "v2" } else { "v1" }, "v2")
+    :publish_box => @publish_box(
+      action.box_id,
+      if action.has_read_box { "v2" } else { "v1" },
+      "v2",
+      action.anyway,
+    )
     :add_folder => @add_folder(new_id, action.box_id, action.before)
     :remove_folder => @remove_folder(action.folder_id)
     :move_folder => @move_folder(action.folder_id, action.box_id, action.before)

@@ -44,6 +44,16 @@ spec fn is_any_short(boxes: [Box], at: Int) -> Bool {
   }
 }
 
+// An earlier box in this one's stretch is still to be listed, and has no spare number.
+spec fn is_after_cramped(boxes: [Box], at: Int) -> Bool {
+  any other, box in boxes {
+    other < at
+      and share_a_stretch(boxes, at, other)
+      and box.stage is :unprocessed | :claimed(_)
+      and box.spare == 0
+  }
+}
+
 // No box in this one's stretch wants a spare number, or there are whole numbers for all that they
 // ask for. This doesn't depend on how they're numbered now.
 spec fn has_room_for_counts(boxes: [Box], at: Int) -> Bool {
@@ -120,6 +130,24 @@ fn check_none_short(boxes: [Box], at: Size) {
       fail error.conflict(
         "There aren't enough free numbers before the next published box.",
         code: "no_room",
+      )
+    }
+  }
+}
+
+fn check_earlier_can_grow(boxes: [Box], at: Size) {
+  proved require at < boxes.size and boxes[at].stage is not :published
+  claim succeeds == not is_after_cramped(boxes, at)
+
+  for box in boxes[stretch_start(boxes, at)..at] {
+    if box.stage is :unprocessed | :claimed(_) and box.spare == 0 {
+      // Everyone who has signed in may read a label, and the line quotes one that isn't a plain
+      // word.
+      fail error.conflict(
+        error.any_text(
+          "Box {box.label} is unfinished and has no spare number. Set some aside for it, or publish anyway."
+        ),
+        code: "earlier_unfinished",
       )
     }
   }

@@ -52,9 +52,9 @@ fn lock_around_box(edit tx: Tx, box_id: Int, user: User) {
 }
 
 // The lock comes first, so the box can't change between reading its version and freezing it.
-pub fn publish_box(edit tx: Tx, id: Int, user: User, reviewed: Str) {
+pub fn publish_box(edit tx: Tx, id: Int, user: User, reviewed: Str, anyway: Bool) {
   claim before versions.of_box(_, _) { lock_around_box(_, id, _) returned _ }
-  claim before Shelf.publish_box(_, box_id, sent, compared) {
+  claim before Shelf.publish_box(_, box_id, sent, compared, _) {
     box_id == id
       and sent == reviewed
       and any versions.of_box(_, hashed) returned version { hashed == id and version == compared }
@@ -62,7 +62,7 @@ pub fn publish_box(edit tx: Tx, id: Int, user: User, reviewed: Str) {
 
   lock_around_box(edit tx, id, user)
   current = versions.of_box(edit tx, id)
-  change_around_box(edit tx, id, user, shelf => shelf.publish_box(id, reviewed, current))
+  change_around_box(edit tx, id, user, shelf => shelf.publish_box(id, reviewed, current, anyway))
 }
 
 pub fn new_box_id(edit tx: Tx) -> Int { db_group.next_id(edit tx, "box (id)") }

@@ -64,7 +64,7 @@ fn Change.apply(self, edit shelf: Shelf, new_id: Int) {
     :remove_maps => shelf.remove_folder(1)
     :move_maps => shelf.move_folder(1, 3, none)
     :release_second => shelf.release_box(2)
-    :publish_second => shelf.publish_box(2, "v1", "v1")
+    :publish_second => shelf.publish_box(2, "v1", "v1", anyway: true)
     :move_second => shelf.move_box(2, 1)
     :remove_third => shelf.remove_box(3)
   }
@@ -192,7 +192,9 @@ test "a change that arrives as a box is published is never frozen with it" (
         only: [],
         () => tasks.all(
           () => status_of(
-            () => db.transaction(tx => publish_box(edit tx, 2, user("archivist"), version))
+            () => db.transaction(
+              tx => publish_box(edit tx, 2, user("archivist"), version, anyway: true)
+            )
           ),
           () => status_of(() => db.transaction(tx => meddling.apply(edit tx))),
         ),

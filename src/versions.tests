@@ -89,7 +89,7 @@ test "a version outlasts a restart and changes elsewhere, and isn't asked of a p
     kill()
     start([])
     expect version_of(archivist, 2) == version
-    published = publish_version(archivist, 2, version)
+    published = publish_version(archivist, 2, version, anyway: true)
     expect published.status() == 200 and published.text_at("status") == "published"
 
     add_folders(archivist, 2, ["D"])
@@ -115,7 +115,7 @@ test "a box that has gained a folder isn't published until it's read again" {
     expect is_changed(publish_version(archivist, 2, version))
     expect archivist.get("/boxes/2").body == claimed
 
-    expect publish(archivist, 2).status() == 200
+    expect publish(archivist, 2, anyway: true).status() == 200
     expect archivist.delete("/folders/1").status() == 204
     expect folder_list(archivist, 2) == "3 A, 4 B, 5 C, 6 test test"
   })
