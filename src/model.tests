@@ -233,6 +233,13 @@ pub fn Model.check(edit self, seen: [SeenBox]) {
 
   for at, box in seen {
     expect box.set_aside == @boxes[at].count and box.spare == @spare(at)
+    if box.spare > 0 {
+      Stretch { from, to, .. } = @stretch_of(at)
+      expect seen[from..to].all(
+        other => other.folders.all(((_, printed)) => sort_key(printed).1 == "")
+      )
+    }
+
     if @boxes[at].state != :frozen { continue }
     was_published = box.folders.any(((id, _)) => @cited.has(id))
     for (id, printed) in box.folders {

@@ -312,3 +312,44 @@ test "a shelf agrees with the model over a long run" (seed: u8) {
     count: rng.below(12),
   }))
 }
+
+// The archivist tries anything but moving a box or letting one outgrow its count.
+// This knows nothing of how numbers are shared out.
+test "while boxes keep within their counts, only a folder that's added late has a suffix" (
+  seed: u16,
+) {
+  set_time_limit(120s)
+  var rng = random.new(u64(seed)), shelf = with_boxes(0), late = Set<Int>()
+  for id in 1..=6 { shelf.add_box(id, "{id}", none, rng.below(6)) }
+  for new_id in 7..120 {
+    if shelf.boxes.is_empty() { return }
+    box = copy shelf.boxes[rng.below(shelf.boxes.size)]
+    is_published = box.stage is :published
+    has_room = is_published or box.folders.size < box.set_aside
+    before = box.folders.get(rng.below(box.folders.size + 1))?.id
+    folder_id = shelf.folder_ids().get(rng.below(shelf.folder_ids().size + 1)) else 0
+    {
+      match rng.below(10) {
+        0 => shelf.publish_box(box.id, "v1", "v1", anyway: true)
+        1 => shelf.add_box(new_id, "{new_id}", box.id, rng.below(4))
+        2 => shelf.remove_box(box.id)
+        3 | 4 => shelf.set_aside(box.id, box.folders.size + rng.below(4))
+        5 => shelf.remove_folder(folder_id)
+        6 => if has_room {
+          shelf.move_folder(folder_id, box.id, before)
+          if is_published { late.add(folder_id) }
+        }
+        else => if has_room {
+          shelf.add_folder(new_id, box.id, before)
+          if is_published { late.add(new_id) }
+        }
+      }
+    } catch e {
+      expect e.status == 404 or e.code is "no_room" | "published" | "empty" | "not_empty"
+    }
+
+    for each_box in shelf.boxes {
+      expect each_box.folders.all(folder => (folder.number.suffix != "") == late.has(folder.id))
+    }
+  }
+}

@@ -52,6 +52,8 @@ table Change             | who: Str {
   publish_second         | "archivist"
   move_second            | "archivist"
   remove_third           | "archivist"
+  set_aside_for_first    | "archivist"
+  set_aside_for_second   | "archivist"
 }
 
 fn Change.apply(self, edit shelf: Shelf, new_id: Int) {
@@ -67,6 +69,8 @@ fn Change.apply(self, edit shelf: Shelf, new_id: Int) {
     :publish_second => shelf.publish_box(2, "v1", "v1", anyway: true)
     :move_second => shelf.move_box(2, 1)
     :remove_third => shelf.remove_box(3)
+    :set_aside_for_first => shelf.set_aside(1, 5)
+    :set_aside_for_second => shelf.set_aside(2, 5)
   }
 }
 
@@ -167,7 +171,13 @@ fn listed_in_second(edit tx: Tx) -> List<Text> {
     """)
 }
 
-type Meddling = add_folder | correct_title | remove_folder | renumber
+type Meddling =
+  | add_folder
+  | correct_title
+  | remove_folder
+  | renumber
+  | set_aside_earlier
+  | set_aside_for_it
 
 fn Meddling.apply(self, edit tx: Tx) {
   plans = Description { title: "Plans" }
@@ -176,6 +186,10 @@ fn Meddling.apply(self, edit tx: Tx) {
     :correct_title => describe_folder(edit tx, 1, user("bo"), plans)
     :remove_folder => change_around_folder(edit tx, 1, user("bo"), shelf => shelf.remove_folder(1))
     :renumber => _ = add_folder(edit tx, 1, user("ann"), none, plans)
+    :set_aside_earlier =>
+      change_around_box(edit tx, 1, user("archivist"), shelf => shelf.set_aside(1, 5))
+    :set_aside_for_it =>
+      change_around_box(edit tx, 2, user("archivist"), shelf => shelf.set_aside(2, 5))
   }
 }
 
@@ -203,8 +217,17 @@ test "a change that arrives as a box is published is never frozen with it" (
       status = stored_rows().boxes[2].status
       if published == 200 {
         expect status is :published and db.snapshot(tx => listed_in_second(edit tx)) == ["1 Maps"]
-        expect changed == if meddling is :renumber { 200 } else { 403 }
+        expect match meddling {
+          :add_folder | :correct_title | :remove_folder => changed == 403
+          :renumber => changed == 200
+          :set_aside_earlier => changed == 409
+          // Its own count isn't part of its version, so that may have come first.
+          :set_aside_for_it => changed is 200 | 409
+        }
+
+        expect stored_rows().boxes.all((_, row) => row.set_aside == 0 and row.spare == 0)
       } else {
+        expect meddling is not :set_aside_for_it
         expect published == 409 and changed == 200 and status is :claimed
       }
     },

@@ -103,6 +103,10 @@ def publish(archivist, box):
     call(archivist, "POST", f"/boxes/{box}/publish", {"reviewed": version})
 
 
+def psql(statements):
+    subprocess.run(["psql", "-q", "-v", "ON_ERROR_STOP=1", "-c", statements, os.environ["DATABASE_URL"]], check=True)
+
+
 def counting(first, last):
     return [str(number) for number in range(first, last + 1)]
 
@@ -127,6 +131,27 @@ def check_races(archivist):
         assert sorted(sum(pool.map(work, range(4)), [])) == boxes
     listed = [(row["Box"], row["Folder"]) for row in sheet(archivist, series)]
     assert listed == [(str(n // 5 + 1), str(n + 1)) for n in range(40)], listed
+
+
+def check_set_aside_races(archivist):
+    # There's room for either of two counts, and not for both.
+    series = call(archivist, "POST", "/series", {"title": "Farm papers"})["id"]
+    boxes = [
+        call(archivist, "POST", f"/series/{series}/boxes", {"label": label, "set_aside": 5})["id"]
+        for label in counting(1, 3)
+    ]
+    call(archivist, "POST", f"/boxes/{boxes[2]}/folders", {"title": "Letters"})
+    publish(archivist, boxes[2])
+
+    def set_aside(n, count):
+        return send(archivist, "POST", f"/boxes/{boxes[n]}/set-aside", {"count": count}, copy=n)[0]
+
+    for _ in range(5):
+        assert [set_aside(n, 0) for n in range(2)] == [200, 200]
+        with ThreadPoolExecutor(2) as pool:
+            statuses = list(pool.map(set_aside, range(2), [6, 6]))
+        spare = [box["spare"] for box in call(archivist, "GET", f"/series/{series}/boxes")["items"]]
+        assert (statuses, spare) in [([200, 409], [6, 0, 0]), ([409, 200], [0, 6, 0])], (statuses, spare)
 
 
 def check_handover(archivist):
@@ -164,7 +189,7 @@ def check_largest(archivist):
         insert into description
         select id, repeat('"', 1000), '1914-08-04', '1918-11-11', repeat('"', 4000)
         from folder where series_id = {series}"""
-    subprocess.run(["psql", "-q", "-v", "ON_ERROR_STOP=1", "-c", seed, os.environ["DATABASE_URL"]], check=True)
+    psql(seed)
 
     # This renumbers every folder.
     first = call(archivist, "POST", "/boxes/10001/folders", {"title": "First", "before": 10001})
@@ -177,6 +202,19 @@ def check_largest(archivist):
     assert [len(page) for page in pages] == [500] * 18 + [2]
     assert sum(pages, []) == counting(1, 9002)
     assert numbers(archivist, series) == counting(1, 10000)
+
+    # Every box is given the largest count, and spare numbers count toward no limit. Adding a box in
+    # front with a count, and raising that, each renumber every folder.
+    psql(f"update box set set_aside = 1000 where series_id = {series} and id <> 10002")
+    assert call(archivist, "POST", "/boxes/10002/set-aside", {"count": 1000})["spare"] == 999
+    call(archivist, "DELETE", f"/boxes/{last_box}")
+    body = {"label": "1000", "before": 10001, "set_aside": 999}
+    last_box = call(archivist, "POST", f"/series/{series}/boxes", body)["id"]
+    call(archivist, "POST", f"/boxes/{last_box}/set-aside", {"count": 1000})
+    firsts = [box["first_number"] for box in call(archivist, "GET", f"/series/{series}/boxes")["items"]]
+    assert firsts == [None, "1001"] + [str(10003 + 1000 * n) for n in range(998)]
+    psql(f"update box set set_aside = 0, spare = 0 where series_id = {series}")
+    call(archivist, "POST", f"/boxes/{last_box}/move", {})
 
     # The worst case for suffixes is when nearly every folder has to fit below number 1.
     call(archivist, "POST", "/boxes/10999/move", {"before": 10001})
@@ -191,12 +229,19 @@ def check_largest(archivist):
     assert send(archivist, "POST", "/boxes/10001/publish", {"reviewed": "x" * 65000})[0] == 409
     publish(archivist, 10001)
 
+    # The rest of the series closes up after a box that's published with spare numbers.
+    call(archivist, "POST", "/boxes/10002/set-aside", {"count": 1000})
+    assert call(archivist, "GET", "/boxes/10003")["first_number"] == "1002"
+    publish(archivist, 10002)
+    assert call(archivist, "GET", "/boxes/10003")["first_number"] == "3"
+
 
 try:
     for port in PORTS:
         start(port)
     archivist = log_in(SETTINGS["ARCHIVIST_EMAIL"], SETTINGS["ARCHIVIST_PASSWORD"])
     check_races(archivist)
+    check_set_aside_races(archivist)
     check_handover(archivist)
     check_largest(archivist)
 except BaseException:
