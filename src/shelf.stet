@@ -1,6 +1,6 @@
 // A series' boxes and folders in shelf order, and every change that can be made to them. Nothing
 // here knows about requests or tables.
-part shelf_ids, shelf_lemmas, shelf_numbering, shelf_places, shelf_spare
+part shelf_ids, shelf_lemmas, shelf_numbering, shelf_places, shelf_spare, shelf_spare_lemmas
 
 import error
 import ./numbers { Number }
@@ -184,7 +184,9 @@ pub fn Shelf.add_box(edit self, id: Int, label: Str, before: Int?, set_aside: Co
 
   var boxes = copy @boxes
   boxes.insert(at, Box { id, label, set_aside })
+  prove boxes == shelved
   renumber(edit boxes)
+  proof room_is_checked(shelved, boxes, at)
   check_none_short(boxes, at)
   @boxes = boxes
 }
@@ -256,7 +258,9 @@ pub fn Shelf.set_aside(edit self, id: Int, count: Count) {
 
   var boxes = copy @boxes
   boxes[at].set_aside = count
+  spec counted = boxes
   renumber(edit boxes)
+  proof room_is_checked(counted, boxes, at)
   if count > @boxes[at].set_aside { check_none_short(boxes, at) }
   @boxes = boxes
 }
@@ -316,6 +320,7 @@ pub fn Shelf.claim_box(edit self, id: Int) {
   }
 
   @boxes[at].stage = :claimed(@user.id)
+  proof restaging_moves_no_number(old @boxes, @boxes)
 }
 
 // Makes the box free for anyone to claim.
@@ -343,6 +348,7 @@ fn Shelf.hand_over(edit self, id: Int, take stage: Stage) {
   @user.check_may_edit(@boxes[at])
   @boxes[at].check_not_published()
   @boxes[at].stage = stage
+  proof restaging_moves_no_number(old @boxes, @boxes)
 }
 
 // Freezes the box's numbers as they stand, gives up its spare ones, and ends any claim. It can't be
@@ -365,7 +371,7 @@ pub fn Shelf.publish_box(edit self, id: Int, reviewed: Str, current: Str, anyway
         @boxes[at] == box
       } else if box.id == id {
         @boxes[at] == Box { ..box, stage: :published, set_aside: 0, spare: 0 }
-      } else if has_spare(old @boxes, id) {
+      } else if has_spare((old @boxes)[..at], id) {
         differs_only_in_numbers(box, @boxes[at])
       } else {
         @boxes[at] == box
@@ -396,10 +402,14 @@ pub fn Shelf.publish_box(edit self, id: Int, reviewed: Str, current: Str, anyway
   @boxes[at].stage = :published
   @boxes[at].set_aside = 0
   given_up = replace(edit @boxes[at].spare, 0)
+  spec frozen = @boxes
   if given_up > 0 {
-    renumber(edit @boxes)
+    // The boxes after it close up, and those in front stay as they are.
+    renumber(edit @boxes[at..])
+    proof closing_up_keeps_order(old @boxes, frozen, @boxes, at)
+    proof if runs_on(old @boxes) { closing_up_runs_on(old @boxes, frozen, @boxes, at) }
   } else {
-    proof publishing_takes_no_room(old @boxes, @boxes, at)
+    proof if runs_on(old @boxes) { publishing_takes_no_room(old @boxes, @boxes, at) }
   }
 }
 

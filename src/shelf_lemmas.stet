@@ -5,7 +5,9 @@ proof fn empty_box_is_passed_over(fewer: [Box], more: [Box], empty: Int) {
   require 0 <= empty <= fewer.size and more.size == fewer.size + 1 and more[empty].folders.size == 0
   require every at in 0..empty { more[at] == fewer[at] }
   require every at in empty..fewer.size { more[at + 1] == fewer[at] }
-  claim runs_on(fewer) == runs_on(more)
+  require more[empty].stage is not :published and more[empty].spare == 0
+  claim if runs_on(more) { runs_on(fewer) }
+  claim if runs_on(fewer) and more[empty].set_aside == 0 { runs_on(more) }
 
   prove every at in 0..=empty { whole_before(more, at) == whole_before(fewer, at) }
 
@@ -14,25 +16,178 @@ proof fn empty_box_is_passed_over(fewer: [Box], more: [Box], empty: Int) {
     is_whole_free(whole, fewer, at)
       == is_whole_free(whole, more, if at <= empty { at } else { at + 1 })
   }
+
+  prove every at in 0..=fewer.size {
+    folders_ahead(fewer, at) == folders_ahead(more, if at <= empty { at } else { at + 1 })
+  } by {
+    empty_box_adds_no_folder(fewer, more, empty, at)
+  }
 }
 
-// A whole number that an earlier folder has is already below those that are being published.
-proof fn publishing_takes_no_room(before: [Box], after: [Box], published: Int) {
-  require is_in_order(before) and after.size == before.size
-  require every at in 0..before.size {
-    after[at].folders == before[at].folders
-      and (after[at].stage is :published) == (at == published or before[at].stage is :published)
+proof fn empty_box_adds_no_folder(fewer: [Box], more: [Box], empty: Int, from: Int) {
+  require 0 <= empty <= fewer.size and more.size == fewer.size + 1 and more[empty].folders.size == 0
+  require every at in 0..empty { more[at] == fewer[at] }
+  require every at in empty..fewer.size { more[at + 1] == fewer[at] }
+  require more[empty].stage is not :published and 0 <= from <= fewer.size
+  claim if from <= empty { folders_ahead(fewer, from) == folders_ahead(more, from) }
+  claim if from >= empty { folders_ahead(fewer, from) == folders_ahead(more, from + 1) }
+  decreases fewer.size - from
+
+  if from < fewer.size { empty_box_adds_no_folder(fewer, more, empty, from + 1) }
+}
+
+proof fn restaging_moves_no_number(before: [Box], after: [Box]) {
+  require after.size == before.size and every at, box in before {
+    after[at] == Box { ..box, stage: after[at].stage }
+      and (after[at].stage is :published) == (box.stage is :published)
   }
 
   claim if runs_on(before) { runs_on(after) }
 
-  prove every at, box in before {
-    every folder in box.folders {
-      if is_whole_free(folder.number.whole, before, at + 1) {
-        is_whole_free(folder.number.whole, after, at + 1)
+  prove every at in 0..=before.size { whole_before(after, at) == whole_before(before, at) }
+  prove every at in 0..=before.size { folders_ahead(after, at) == folders_ahead(before, at) } by {
+    same_folders_ahead(before, after, at)
+  }
+
+  prove every at in 0..=before.size, whole: Int {
+    is_whole_free(whole, after, at) == is_whole_free(whole, before, at)
+  }
+}
+
+// A whole number that an earlier folder has is already below those that are being published.
+proof fn earlier_box_still_runs_on(before: [Box], after: [Box], published: Int, at: Int) {
+  require is_in_order(before),
+    runs_on(before),
+    is_publishing(before, after, published),
+    0 <= at < published
+  claim runs_on_at(after, at)
+
+  publishing_moves_no_number(before, after, published, at)
+  publishing_moves_no_number(before, after, published, at + 1)
+  publishing_leaves_earlier_boxes(before, after, published, at + 1)
+  prove runs_on_at(before, at)
+  prove every folder in before[at].folders {
+    if is_whole_free(folder.number.whole, before, at + 1) {
+      is_whole_free(folder.number.whole, after, at + 1)
+    }
+  }
+
+  prove every whole: Int {
+    if is_whole_free(whole, after, at + 1) { is_whole_free(whole, before, at + 1) }
+  }
+}
+
+proof fn publishing_takes_no_room(before: [Box], after: [Box], published: Int) {
+  require is_in_order(before),
+    runs_on(before),
+    is_publishing(before, after, published),
+    before[published].spare == 0
+  claim runs_on(after)
+
+  prove every at in 0..before.size { runs_on_at(after, at) } by {
+    if at < published {
+      earlier_box_still_runs_on(before, after, published, at)
+    } else if at > published {
+      publishing_moves_no_number(before, after, published, at)
+      publishing_moves_no_number(before, after, published, at + 1)
+      same_folders_ahead(before, after, at + 1)
+      prove runs_on_at(before, at)
+      prove every whole: Int {
+        is_whole_free(whole, after, at + 1) == is_whole_free(whole, before, at + 1)
       }
     }
   }
+}
+
+// The boxes from the published one on have been renumbered, as if they were the whole shelf.
+spec fn is_closing_up(frozen: [Box], after: [Box], published: Int) -> Bool {
+  0 <= published < frozen.size
+    and is_renumbering(frozen, after)
+    and (every at in 0..=published { after[at] == frozen[at] })
+    and is_in_order(after[published..])
+    and runs_on(after[published..])
+}
+
+proof fn closing_up_keeps_order(before: [Box], frozen: [Box], after: [Box], published: Int) {
+  require is_in_order(before),
+    is_publishing(before, frozen, published),
+    is_closing_up(frozen, after, published)
+  claim is_in_order(after)
+
+  (rest, first) = (after[published..], before[published].folders[0].number)
+  prove every at in published..after.size { after[at] == rest[at - published] }
+  prove every at in published..after.size {
+    every folder in after[at].folders { first <= folder.number }
+  }
+
+  prove every at in 0..published {
+    every folder in after[at].folders { folder.number < first }
+  }
+}
+
+proof fn closing_up_runs_on(before: [Box], frozen: [Box], after: [Box], published: Int) {
+  require is_in_order(before),
+    runs_on(before),
+    is_publishing(before, frozen, published),
+    is_closing_up(frozen, after, published)
+  claim runs_on(after)
+
+  prove every at in 0..after.size { runs_on_at(after, at) } by {
+    if at < published {
+      earlier_box_still_runs_on(before, frozen, published, at)
+      same_whole_before(frozen, after, at)
+      same_whole_before(frozen, after, at + 1)
+      same_folders_ahead(frozen, after, at + 1)
+      prove every whole: Int {
+        is_whole_free(whole, after, at + 1) == is_whole_free(whole, frozen, at + 1)
+      }
+    } else if at > published {
+      rest = after[published..]
+      prove runs_on_at(rest, at - published)
+      rest_has_same_whole_before(after, published, at)
+      rest_has_same_whole_before(after, published, at + 1)
+      rest_has_same_folders_ahead(after, published, at + 1)
+      prove every other in published..after.size { after[other] == rest[other - published] }
+      prove every whole: Int {
+        is_whole_free(whole, after, at + 1) == is_whole_free(whole, rest, at + 1 - published)
+      }
+    }
+  }
+}
+
+proof fn same_whole_before(a: [Box], b: [Box], at: Int) {
+  require 0 <= at <= a.size and at <= b.size, every other in 0..at { a[other] == b[other] }
+  claim whole_before(a, at) == whole_before(b, at)
+
+  if at > 0 { same_whole_before(a, b, at - 1) }
+}
+
+proof fn same_folders_ahead(a: [Box], b: [Box], from: Int) {
+  require 0 <= from <= a.size and b.size == a.size
+  require every at in from..a.size {
+    a[at].folders.size == b[at].folders.size
+      and (a[at].stage is :published) == (b[at].stage is :published)
+  }
+
+  claim folders_ahead(a, from) == folders_ahead(b, from)
+  decreases a.size - from
+
+  if from < a.size { same_folders_ahead(a, b, from + 1) }
+}
+
+proof fn rest_has_same_whole_before(boxes: [Box], from: Int, at: Int) {
+  require 0 <= from < at <= boxes.size, boxes[from].folders.size > 0
+  claim whole_before(boxes, at) == whole_before(boxes[from..], at - from)
+
+  if at > from + 1 { rest_has_same_whole_before(boxes, from, at - 1) }
+}
+
+proof fn rest_has_same_folders_ahead(boxes: [Box], from: Int, at: Int) {
+  require 0 <= from <= at <= boxes.size
+  claim folders_ahead(boxes, at) == folders_ahead(boxes[from..], at - from)
+  decreases boxes.size - at
+
+  if at < boxes.size { rest_has_same_folders_ahead(boxes, from, at + 1) }
 }
 
 proof fn counts_up_to_box(boxes: [Box], at: Int) {
@@ -42,6 +197,7 @@ proof fn counts_up_to_box(boxes: [Box], at: Int) {
 
   if at > 0 {
     counts_up_to_box(boxes, at - 1)
+    prove runs_on_at(boxes, at - 1)
     if boxes[at - 1].folders.size > 0 {
       counts_within_box(boxes, at - 1, boxes[at - 1].folders.size - 1)
     }

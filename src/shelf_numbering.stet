@@ -10,11 +10,14 @@ pub spec fn is_in_order(boxes: [Box]) -> Bool {
 // Each unpublished folder follows the folder or the spare number before it on the shelf, in
 // whichever box that is, and each unpublished box has just the spare numbers that it's due.
 spec fn runs_on(boxes: [Box]) -> Bool {
-  every at, box in boxes {
-    box.stage is :published
-      or (runs_on_from(whole_before(boxes, at), box.folders, boxes, at + 1)
-        and has_its_spare(boxes, at))
-  }
+  every at in 0..boxes.size { runs_on_at(boxes, at) }
+}
+
+spec fn runs_on_at(boxes: [Box], at: Int) -> Bool {
+  box = boxes.get(at) else return false
+  box.stage is :published
+    or (runs_on_from(whole_before(boxes, at), box.folders, boxes, at + 1)
+      and has_spare_up_to(whole_before(boxes, at + 1), box, boxes, at + 1))
 }
 
 spec fn runs_on_from(after: Int, folders: [Folder], boxes: [Box], later: Int) -> Bool {
@@ -152,7 +155,7 @@ fn check_order(boxes: [Box]) {
 }
 
 // Gives unpublished boxes new folder numbers and spare ones, around those that are frozen.
-fn renumber(edit boxes: List<Box>) {
+fn renumber(edit boxes: [Box]) {
   proved require is_frozen_in_order(boxes)
   claim is_in_order(boxes) and runs_on(boxes)
   claim boxes.size == (old boxes).size
@@ -168,17 +171,17 @@ fn renumber(edit boxes: List<Box>) {
     invariant last.whole == whole_before(boxes, at)
     invariant every done in 0..at {
       boxes[done].stage is :published
-        or runs_on_from(whole_before(boxes, done), boxes[done].folders, old boxes, done + 1)
+        or (runs_on_from(whole_before(boxes, done), boxes[done].folders, old boxes, done + 1)
+          and has_spare_up_to(whole_before(boxes, done + 1), boxes[done], old boxes, done + 1))
     }
 
-    invariant every other, box in old boxes {
-      if box.stage is :published { boxes[other] == box }
-    }
+    invariant is_renumbering(old boxes, boxes)
 
     if boxes[at].stage is not :published {
       limit = first_frozen(boxes, at + 1)
       spec before = boxes
       last = run_on(edit boxes[at].folders, last, limit)
+      proof renumbering_asks_the_same(old boxes, boxes, at + 1)
       spare = spare_after(boxes, at, last, limit)
       boxes[at].spare = spare
       if spare > 0 { last = Number { whole: last.whole + spare } }
@@ -188,6 +191,12 @@ fn renumber(edit boxes: List<Box>) {
     } else if boxes[at].folders.last() is some(folder) {
       last = folder.number
     }
+  }
+
+  prove every from in 0..=boxes.size {
+    folders_ahead(boxes, from) == folders_ahead(old boxes, from)
+  } by {
+    renumbering_asks_the_same(old boxes, boxes, from)
   }
 }
 

@@ -3,22 +3,11 @@ part of shelf
 
 // The box has all the spare numbers that its count asks for, or else as many as leave a whole
 // number for each folder in the rest of its stretch. So earlier boxes are served first.
-spec fn has_its_spare(boxes: [Box], at: Int) -> Bool {
-  0 <= at < boxes.size
-    and is_due(
-      boxes[at].spare,
-      wanted_by(boxes[at]),
-      whole_before(boxes, at + 1) - boxes[at].spare + folders_ahead(boxes, at + 1),
-      boxes,
-      at + 1,
-    )
-}
-
-// `needed` is the last whole number that the stretch's folders would need without these spare ones.
-spec fn is_due(spare: Int, wanted: Int, needed: Int, boxes: [Box], later: Int) -> Bool {
-  spare <= wanted
-    and (spare == 0 or is_whole_free(needed + spare, boxes, later))
-    and (spare == wanted or not is_whole_free(needed + spare + 1, boxes, later))
+spec fn has_spare_up_to(end: Int, box: Box, boxes: [Box], later: Int) -> Bool {
+  needed = end + folders_ahead(boxes, later)
+  box.spare <= wanted_by(box)
+    and (box.spare == 0 or is_whole_free(needed, boxes, later))
+    and (box.spare == wanted_by(box) or not is_whole_free(needed + 1, boxes, later))
 }
 
 spec fn wanted_by(box: Box) -> Int { max(box.set_aside - box.folders.size, 0) }
@@ -86,11 +75,45 @@ spec fn has_no_empty_published(boxes: [Box]) -> Bool {
   every box in boxes { box.stage is not :published or box.folders.size > 0 }
 }
 
+spec fn has_no_suffix(box: Box) -> Bool {
+  every folder in box.folders { folder.number.suffix == "" }
+}
+
+// No unpublished folder has a suffix while a box in its stretch has a spare number.
+pub proof fn spare_numbers_cause_no_suffix(boxes: [Box], spared: Int, other: Int) {
+  require runs_on(boxes), share_a_stretch(boxes, spared, other), boxes[spared].spare > 0
+  claim has_no_suffix(boxes[other])
+
+  prove runs_on_at(boxes, spared)
+
+  if other > spared {
+    no_suffix_after(boxes, spared + 1, other)
+  } else {
+    no_suffix_before(boxes, other, spared)
+  }
+}
+
+// While a stretch has room for all that its boxes ask for, none is short or has a suffix.
+pub proof fn counts_that_fit_cause_no_suffix(boxes: [Box], at: Int) {
+  require runs_on(boxes), 0 <= at < boxes.size, boxes[at].stage is not :published
+  require fits_from(boxes, start_of(boxes, at))
+  claim has_no_suffix(boxes[at]) and boxes[at].spare == wanted_by(boxes[at])
+
+  start_is_first(boxes, at)
+  counts_fit_after(boxes, start_of(boxes, at), at)
+}
+
 // How many spare numbers the box has when there's room.
 fn Box.wanted(self) -> Count { max(@set_aside - @folders.size, 0) }
 
 // Returns how many spare numbers the box gets after `last`, staying below `limit`.
 fn spare_after(boxes: [Box], at: Size, last: Number, limit: Number?) -> Count {
+  proved require at < boxes.size and numbers.is_below(last, limit) and numbers.start() <= last
+  claim result <= wanted_by(boxes[at])
+  claim result == 0 or has_room(last.whole + result + folders_ahead(boxes, at + 1), limit)
+  claim result == wanted_by(boxes[at])
+    or not has_room(last.whole + result + folders_ahead(boxes, at + 1) + 1, limit)
+
   wanted = boxes[at].wanted()
   high = limit else return wanted
   left = high.whole_below().whole - last.whole - count_folders_ahead(boxes, at + 1)
