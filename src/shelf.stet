@@ -1,6 +1,12 @@
 // A series' boxes and folders in shelf order, and every change that can be made to them. Nothing
 // here knows about requests or tables.
-part shelf_ids, shelf_lemmas, shelf_numbering, shelf_places, shelf_spare, shelf_spare_lemmas
+part shelf_counts
+part shelf_ids
+part shelf_lemmas
+part shelf_numbering
+part shelf_places
+part shelf_spare
+part shelf_spare_lemmas
 
 import error
 import ./numbers { Number }
@@ -37,6 +43,10 @@ pub type Shelf { user: User, pub readonly boxes: List<Box> }
   // series that's opened, so that one which was numbered by hand can still be changed.
   claim every method {
     if runs_on(old @boxes) { runs_on(@boxes) }
+  }
+  // Only moving a box, or outgrowing a count, can bring a suffix to an unpublished folder.
+  claim every method except [move_box] {
+    if is_as_planned(old @boxes) and is_within_counts(@boxes) { is_as_planned(@boxes) }
   }
   // A cited number always leads to the same folder in the same box.
   claim every method { keeps_published(old @boxes, @boxes) }
@@ -179,6 +189,7 @@ pub fn Shelf.add_box(edit self, id: Int, label: Str, before: Int?, set_aside: Co
   if set_aside == 0 {
     @boxes.insert(at, Box { id, label })
     proof empty_box_is_passed_over(old @boxes, @boxes, at)
+    proof if is_as_planned(old @boxes) { adding_box_keeps_to_plan(old @boxes, @boxes, at) }
     return
   }
 
@@ -188,6 +199,7 @@ pub fn Shelf.add_box(edit self, id: Int, label: Str, before: Int?, set_aside: Co
   renumber(edit boxes)
   proof room_is_checked(shelved, boxes, at)
   check_none_short(boxes, at)
+  proof if is_as_planned(@boxes) { adding_box_keeps_to_plan(@boxes, boxes, at) }
   @boxes = boxes
 }
 
@@ -210,11 +222,16 @@ pub fn Shelf.remove_box(edit self, id: Int) {
   }
 
   removed = @boxes.remove(at)
+
+  // No other box had this id.
+  prove @boxes == (old @boxes).filter(box => box.id != id)
   if removed.spare > 0 {
     renumber(edit @boxes)
   } else {
     proof empty_box_is_passed_over(@boxes, old @boxes, at)
   }
+
+  proof if is_as_planned(old @boxes) { removing_box_keeps_to_plan(old @boxes, @boxes, at) }
 }
 
 // Says how many numbers an unpublished box should have in all.
@@ -261,7 +278,13 @@ pub fn Shelf.set_aside(edit self, id: Int, count: Count) {
   spec counted = boxes
   renumber(edit boxes)
   proof room_is_checked(counted, boxes, at)
-  if count > @boxes[at].set_aside { check_none_short(boxes, at) }
+  if count > @boxes[at].set_aside {
+    check_none_short(boxes, at)
+    proof if is_as_planned(@boxes) { raising_count_keeps_to_plan(@boxes, boxes, at) }
+  } else {
+    proof change_keeps_to_plan(@boxes, boxes)
+  }
+
   @boxes = boxes
 }
 
@@ -321,6 +344,7 @@ pub fn Shelf.claim_box(edit self, id: Int) {
 
   @boxes[at].stage = :claimed(@user.id)
   proof restaging_moves_no_number(old @boxes, @boxes)
+  proof change_keeps_to_plan(old @boxes, @boxes)
 }
 
 // Makes the box free for anyone to claim.
@@ -349,6 +373,7 @@ fn Shelf.hand_over(edit self, id: Int, take stage: Stage) {
   @boxes[at].check_not_published()
   @boxes[at].stage = stage
   proof restaging_moves_no_number(old @boxes, @boxes)
+  proof change_keeps_to_plan(old @boxes, @boxes)
 }
 
 // Freezes the box's numbers as they stand, gives up its spare ones, and ends any claim. It can't be
@@ -403,11 +428,13 @@ pub fn Shelf.publish_box(edit self, id: Int, reviewed: Str, current: Str, anyway
   @boxes[at].set_aside = 0
   given_up = replace(edit @boxes[at].spare, 0)
   spec frozen = @boxes
+  proof if is_as_planned(old @boxes) { publishing_keeps_to_plan(old @boxes, frozen, at) }
   if given_up > 0 {
     // The boxes after it close up, and those in front stay as they are.
     renumber(edit @boxes[at..])
     proof closing_up_keeps_order(old @boxes, frozen, @boxes, at)
     proof if runs_on(old @boxes) { closing_up_runs_on(old @boxes, frozen, @boxes, at) }
+    proof if is_as_planned(old @boxes) { renumbering_keeps_counts_fitting(frozen, @boxes) }
   } else {
     proof if runs_on(old @boxes) { publishing_takes_no_room(old @boxes, @boxes, at) }
   }
@@ -439,6 +466,7 @@ pub fn Shelf.add_folder(edit self, id: Int, box_id: Int, before: Int?) {
 
   if @boxes.any(box => box.folders.any(folder => folder.id == id)) { fail id_in_use(id) }
   insert_folder(edit @boxes, at, place, id)
+  proof change_keeps_to_plan(old @boxes, @boxes)
 }
 
 // The folder is in the box, and if that's published, its number has a suffix.
@@ -460,6 +488,7 @@ pub fn Shelf.remove_folder(edit self, id: Int) {
   proof folder_taken_out(@boxes, at, place)
   _ = @boxes[at].folders.remove(place)
   renumber(edit @boxes)
+  proof change_keeps_to_plan(old @boxes, @boxes)
 }
 
 // Takes a folder from an unpublished box, and puts it where `add_folder` would. The user has to be
@@ -511,6 +540,7 @@ pub fn Shelf.move_folder(edit self, id: Int, box_id: Int, before: Int?) {
     if to == from and place > from_place { place - 1 } else { place },
     id,
   )
+  proof change_keeps_to_plan(old @boxes, @boxes)
 }
 
 // Fails unless the user may change this folder's title, dates and notes, which are kept elsewhere.

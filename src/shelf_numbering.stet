@@ -256,6 +256,14 @@ fn insert_folder(edit boxes: List<Box>, at: Size, place: Size, id: Int) {
     if box.stage is :published { is_still_citable(box, boxes[other]) }
   }
 
+  // A late folder takes no whole number from the boxes on either side.
+  claim boxes[at].set_aside == (old boxes)[at].set_aside
+  claim every other, box in old boxes {
+    if box.stage is :published and box.folders.size > 0 {
+      spans_no_more(box.folders, boxes[other].folders)
+    }
+  }
+
   // In an unpublished box any number will do until `renumber` replaces it.
   number = if boxes[at].stage is :published {
     late_number(boxes, at, place)
@@ -278,6 +286,13 @@ fn late_number(boxes: [Box], at: Size, place: Size) -> Number {
 
   claim every other, folder in boxes[at].folders {
     if other < place { folder.number < result } else { result < folder.number }
+  }
+
+  claim if place > 0 { result.whole == boxes[at].folders[place - 1].number.whole }
+  claim if boxes[at].folders.first() is some(first) {
+    every whole: Int {
+      if is_whole_below(whole, first.number) { is_whole_below(whole, result) }
+    }
   }
 
   folders = boxes[at].folders

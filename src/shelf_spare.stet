@@ -10,6 +10,8 @@ spec fn has_spare_up_to(end: Int, box: Box, boxes: [Box], later: Int) -> Bool {
     and (box.spare == wanted_by(box) or not is_whole_free(needed + 1, boxes, later))
 }
 
+spec fn asked_by(box: Box) -> Int { max(box.folders.size, box.set_aside) }
+
 spec fn wanted_by(box: Box) -> Int { max(box.set_aside - box.folders.size, 0) }
 
 // How many folders there are from this place on the shelf to the end of its stretch.
@@ -59,7 +61,7 @@ spec fn asked_ahead(boxes: [Box], from: Int) -> Int {
   claim result >= folders_ahead(boxes, from)
 
   if not (0 <= from < boxes.size) or boxes[from].stage is :published { return 0 }
-  max(boxes[from].folders.size, boxes[from].set_aside) + asked_ahead(boxes, from + 1)
+  asked_by(boxes[from]) + asked_ahead(boxes, from + 1)
 }
 
 spec fn start_of(boxes: [Box], at: Int) -> Int {
