@@ -344,7 +344,6 @@ pub fn Shelf.claim_box(edit self, id: Int) {
 
   @boxes[at].stage = :claimed(@user.id)
   proof restaging_moves_no_number(old @boxes, @boxes)
-  proof change_keeps_to_plan(old @boxes, @boxes)
 }
 
 // Makes the box free for anyone to claim.
@@ -373,7 +372,6 @@ fn Shelf.hand_over(edit self, id: Int, take stage: Stage) {
   @boxes[at].check_not_published()
   @boxes[at].stage = stage
   proof restaging_moves_no_number(old @boxes, @boxes)
-  proof change_keeps_to_plan(old @boxes, @boxes)
 }
 
 // Freezes the box's numbers as they stand, gives up its spare ones, and ends any claim. It can't be

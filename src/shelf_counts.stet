@@ -50,7 +50,6 @@ proof fn has_what_was_asked(boxes: [Box], at: Int) {
     has_what_was_asked(boxes, at - 1)
     if boxes[at - 1].stage is not :published {
       rest_of_stretch_fits(boxes, at - 1)
-      counts_fit_in_next(boxes, at - 1)
       folders_fit_in_next(boxes, at - 1)
     }
   }
@@ -81,21 +80,7 @@ proof fn asking_no_more_fits(before: [Box], after: [Box]) {
   require every at, box in before { takes_no_more(box, after[at]) }
   claim counts_fit(after)
 
-  prove every at in 0..=before.size { asked_before(after, at) <= asked_before(before, at) } by {
-    asks_no_more_before(before, after, at)
-  }
-
-  prove every at in 0..=before.size, whole: Int {
-    if is_whole_free(whole, before, at) { is_whole_free(whole, after, at) }
-  }
-}
-
-proof fn asks_no_more_before(before: [Box], after: [Box], at: Int) {
-  require 0 <= at <= before.size and at <= after.size,
-    every other in 0..at { takes_no_more(before[other], after[other]) }
-  claim asked_before(after, at) <= asked_before(before, at)
-
-  if at > 0 { asks_no_more_before(before, after, at - 1) }
+  prove every at in 0..=before.size { asked_before(after, at) <= asked_before(before, at) }
 }
 
 // A change that leaves the boxes in their places, and raises no count, keeps to the plan.
@@ -116,10 +101,7 @@ proof fn change_keeps_to_plan(before: [Box], after: [Box]) {
     counts_fit(after) and has_no_empty_published(after)
   }
 
-  if is_as_planned(before) and is_within_counts(after) {
-    prove every at, box in before { takes_no_more(box, after[at]) }
-    asking_no_more_fits(before, after)
-  }
+  if is_as_planned(before) and is_within_counts(after) { asking_no_more_fits(before, after) }
 }
 
 // `more` has an unpublished box at `place` that `fewer` lacks, and is otherwise only renumbered.
@@ -151,30 +133,12 @@ proof fn extra_box_adds_to_its_stretch(fewer: [Box], more: [Box], place: Int, at
   if at > 0 { extra_box_adds_to_its_stretch(fewer, more, place, at - 1) }
 }
 
-proof fn extra_box_frees_the_same(fewer: [Box], more: [Box], place: Int) {
-  require has_extra_box(fewer, more, place)
-  claim every at in 0..=place, whole: Int {
-    is_whole_free(whole, fewer, at) == is_whole_free(whole, more, at)
-  }
-
-  claim every at in place..=fewer.size, whole: Int {
-    is_whole_free(whole, fewer, at) == is_whole_free(whole, more, at + 1)
-  }
-
-  prove every at in place + 1..more.size { asks_the_same(fewer[at - 1], more[at]) }
-}
-
 proof fn removing_box_keeps_to_plan(before: [Box], after: [Box], place: Int) {
   require has_extra_box(after, before, place), is_as_planned(before)
   claim counts_fit(after) and has_no_empty_published(after)
 
-  prove has_no_empty_published(after)
-
-  extra_box_frees_the_same(after, before, place)
   prove every at in 0..=after.size { is_whole_free(asked_before(after, at), after, at) } by {
     extra_box_adds_to_its_stretch(after, before, place, at)
-    prove is_whole_free(asked_before(before, at), before, at)
-      and is_whole_free(asked_before(before, at + 1), before, at + 1)
   }
 }
 
@@ -196,8 +160,6 @@ proof fn checked_stretch_fits(boxes: [Box], checked: Int, at: Int) {
   start = start_of(boxes, checked)
   short_just_without_room(boxes, checked)
   start_is_first(boxes, checked)
-  prove share_a_stretch(boxes, checked, checked)
-  prove whole_before(boxes, start) == asked_before(boxes, start)
   stretch_fits_through(boxes, start, at)
 }
 
@@ -210,14 +172,9 @@ proof fn adding_box_keeps_to_plan(before: [Box], after: [Box], place: Int) {
     or (wanted_by(after[place]) > 0 and not is_any_short(after, place))
   claim counts_fit(after) and has_no_empty_published(after)
 
-  prove every at in place + 1..after.size { asks_the_same(before[at - 1], after[at]) }
-  prove has_no_empty_published(after)
-
-  extra_box_frees_the_same(before, after, place)
   prove every at in 0..=after.size { is_whole_free(asked_before(after, at), after, at) } by {
     earlier = if at <= place { at } else { at - 1 }
     extra_box_adds_to_its_stretch(before, after, place, earlier)
-    prove is_whole_free(asked_before(before, earlier), before, earlier)
     if at > place and asked_by(after[place]) > 0 and share_a_stretch(after, place, at - 1) {
       checked_stretch_fits(after, place, at - 1)
     }
@@ -255,7 +212,6 @@ proof fn publishing_keeps_to_plan(before: [Box], after: [Box], published: Int) {
   prove every at in 0..=before.size { is_whole_free(asked_before(after, at), after, at) } by {
     publishing_asks_no_more(before, after, published, at)
     has_what_was_asked(before, at)
-    prove is_whole_free(asked_before(before, at), before, at)
     if at <= published {
       publishing_leaves_earlier_boxes(before, after, published, at)
     }
@@ -268,8 +224,4 @@ proof fn renumbering_keeps_counts_fitting(before: [Box], after: [Box]) {
     counts_fit(before),
     has_no_empty_published(before)
   claim counts_fit(after) and has_no_empty_published(after)
-
-  prove every at, box in before { takes_no_more(box, after[at]) }
-
-  asking_no_more_fits(before, after)
 }

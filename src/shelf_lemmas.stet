@@ -44,14 +44,7 @@ proof fn restaging_moves_no_number(before: [Box], after: [Box]) {
 
   claim if runs_on(before) { runs_on(after) }
 
-  prove every at in 0..=before.size { whole_before(after, at) == whole_before(before, at) }
-  prove every at in 0..=before.size { folders_ahead(after, at) == folders_ahead(before, at) } by {
-    same_folders_ahead(before, after, at)
-  }
-
-  prove every at in 0..=before.size, whole: Int {
-    is_whole_free(whole, after, at) == is_whole_free(whole, before, at)
-  }
+  prove every at in 0..=before.size { folders_ahead(after, at) == folders_ahead(before, at) }
 }
 
 // A whole number that an earlier folder has is already below those that are being published.
@@ -71,10 +64,6 @@ proof fn earlier_box_still_runs_on(before: [Box], after: [Box], published: Int, 
       is_whole_free(folder.number.whole, after, at + 1)
     }
   }
-
-  prove every whole: Int {
-    if is_whole_free(whole, after, at + 1) { is_whole_free(whole, before, at + 1) }
-  }
 }
 
 proof fn publishing_takes_no_room(before: [Box], after: [Box], published: Int) {
@@ -89,12 +78,6 @@ proof fn publishing_takes_no_room(before: [Box], after: [Box], published: Int) {
       earlier_box_still_runs_on(before, after, published, at)
     } else if at > published {
       publishing_moves_no_number(before, after, published, at)
-      publishing_moves_no_number(before, after, published, at + 1)
-      same_folders_ahead(before, after, at + 1)
-      prove runs_on_at(before, at)
-      prove every whole: Int {
-        is_whole_free(whole, after, at + 1) == is_whole_free(whole, before, at + 1)
-      }
     }
   }
 }
@@ -115,13 +98,8 @@ proof fn closing_up_keeps_order(before: [Box], frozen: [Box], after: [Box], publ
   claim is_in_order(after)
 
   (rest, first) = (after[published..], before[published].folders[0].number)
-  prove every at in published..after.size { after[at] == rest[at - published] }
   prove every at in published..after.size {
     every folder in after[at].folders { first <= folder.number }
-  }
-
-  prove every at in 0..published {
-    every folder in after[at].folders { folder.number < first }
   }
 }
 
@@ -142,15 +120,9 @@ proof fn closing_up_runs_on(before: [Box], frozen: [Box], after: [Box], publishe
         is_whole_free(whole, after, at + 1) == is_whole_free(whole, frozen, at + 1)
       }
     } else if at > published {
-      rest = after[published..]
-      prove runs_on_at(rest, at - published)
       rest_has_same_whole_before(after, published, at)
       rest_has_same_whole_before(after, published, at + 1)
       rest_has_same_folders_ahead(after, published, at + 1)
-      prove every other in published..after.size { after[other] == rest[other - published] }
-      prove every whole: Int {
-        is_whole_free(whole, after, at + 1) == is_whole_free(whole, rest, at + 1 - published)
-      }
     }
   }
 }
@@ -197,7 +169,6 @@ proof fn counts_up_to_box(boxes: [Box], at: Int) {
 
   if at > 0 {
     counts_up_to_box(boxes, at - 1)
-    prove runs_on_at(boxes, at - 1)
     if boxes[at - 1].folders.size > 0 {
       counts_within_box(boxes, at - 1, boxes[at - 1].folders.size - 1)
     }

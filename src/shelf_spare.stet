@@ -86,8 +86,6 @@ pub proof fn spare_numbers_cause_no_suffix(boxes: [Box], spared: Int, other: Int
   require runs_on(boxes), share_a_stretch(boxes, spared, other), boxes[spared].spare > 0
   claim has_no_suffix(boxes[other])
 
-  prove runs_on_at(boxes, spared)
-
   if other > spared {
     no_suffix_after(boxes, spared + 1, other)
   } else {
@@ -101,7 +99,6 @@ pub proof fn counts_that_fit_cause_no_suffix(boxes: [Box], at: Int) {
   require fits_from(boxes, start_of(boxes, at))
   claim has_no_suffix(boxes[at]) and boxes[at].spare == wanted_by(boxes[at])
 
-  start_is_first(boxes, at)
   counts_fit_after(boxes, start_of(boxes, at), at)
 }
 
@@ -127,8 +124,6 @@ fn count_folders_ahead(boxes: [Box], from: Size) -> Int {
 
   var count = 0
   for at in from..boxes.size {
-    invariant count + folders_ahead(boxes, at) == folders_ahead(boxes, from)
-
     if boxes[at].stage is :published { break }
     count += boxes[at].folders.size
   }

@@ -79,8 +79,6 @@ proof fn counts_fit_in_next(boxes: [Box], at: Int) {
     and boxes[at].spare == wanted_by(boxes[at])
 
   runs_on_through(boxes, at)
-  prove runs_on_at(boxes, at)
-  prove boxes[at].spare == wanted_by(boxes[at])
 }
 
 proof fn counts_fit_after(boxes: [Box], from: Int, at: Int) {
@@ -126,10 +124,8 @@ proof fn none_short_behind(boxes: [Box], from: Int, spared: Int) {
   decreases spared - from
 
   runs_on_through(boxes, from)
-  prove boxes[from].spare >= wanted_by(boxes[from])
   if from < spared {
     none_short_behind(boxes, from + 1, spared)
-    runs_on_through(boxes, from + 1)
   } else {
     none_short_ahead(boxes, from + 1)
   }
@@ -141,9 +137,6 @@ proof fn short_just_without_room(boxes: [Box], at: Int) {
 
   start = start_of(boxes, at)
   start_is_first(boxes, at)
-  prove every other in 0..boxes.size {
-    if share_a_stretch(boxes, at, other) { start <= other and share_a_stretch(boxes, start, other) }
-  }
 
   prove every other in 0..boxes.size {
     if share_a_stretch(boxes, at, other) and fits_from(boxes, start) {
@@ -192,17 +185,9 @@ proof fn room_is_checked(before: [Box], after: [Box], at: Int) {
 
   short_just_without_room(after, at)
   start_is_first(before, at)
-  start_is_first(after, at)
   start = start_of(before, at)
   prove start_of(after, at) == start
   renumbering_asks_the_same(before, after, start)
-  prove if has_no_empty_published(before) {
-    whole_before(after, start) == whole_before(before, start)
-  }
-
-  prove every whole: Int {
-    is_whole_free(whole, after, start) == is_whole_free(whole, before, start)
-  }
 
   prove every other in 0..before.size {
     share_a_stretch(after, at, other) == share_a_stretch(before, at, other)
