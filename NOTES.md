@@ -34,7 +34,8 @@ None.
   suffixes, even 0a and 0b when folder 1 is already published. There's no undo.
 - Publishing gets 409 `earlier_unfinished` if an earlier box in the same stretch is unprocessed or
   claimed and has no spare number, even if it has just filled its count. The message has the first
-  such box's label. That check comes last, and it's the only one that `anyway` skips.
+  such box's label, in quotes unless it's one plain word, and with any `"` or `\` in it escaped.
+  That check comes last, and it's the only one that `anyway` skips.
 - A box's count starts at 0. It stays through claiming, releasing, handing in and moving, and goes
   when the box is published or deleted. The unpublished boxes after it then close up.
 - A stretch's folders have first call on its whole numbers. What's left goes to its boxes as spare
@@ -53,14 +54,16 @@ None.
 - An unpublished folder's number can change whenever its series does. Its id never changes.
 - A series that was numbered by hand is renumbered without warning, the next time that a folder is
   added, moved or deleted, a box is moved or given another count, one is added with a count, or one
-  with spare numbers is published or deleted. Its published boxes keep their numbers.
+  with spare numbers is deleted. Publishing one with spare numbers renumbers the boxes after it.
+  Published boxes keep their numbers.
 - A box's next page goes on from the folders already shown, even if they've been renumbered. If the
   box no longer begins with just those, in that order, it gets 409 `list_changed`: start again.
 - A box's version changes when one of its folders is added, removed, reordered, renumbered, or given
-  another title, dates or notes, and at no other time. Undoing the change may bring the old one back.
-- The archivist may publish any box that has a folder, whether or not it was handed in, by sending
-  its current version. Any other text gets 409 `box_changed`, even for an empty box, and changes
-  nothing. A volunteer gets 403, whatever they send.
+  another title, dates or notes, and at no other time, so not with its own count. Undoing the change
+  may bring the old one back.
+- Apart from `earlier_unfinished`, the archivist may publish any box that has a folder, whether or
+  not it was handed in, by sending its current version. Any other text gets 409 `box_changed`, even
+  for an empty box, and changes nothing. A volunteer gets 403, whatever they send.
 - To send a box back from review, the archivist releases it, and a volunteer claims it again.
 - The archivist may delete an empty box even if it's claimed, which ends that claim.
 - A volunteer may hold several boxes, and a claim doesn't expire. A disabled volunteer's boxes stay

@@ -45,6 +45,35 @@ In another shell:
     api /boxes/1/folders --json '{"title": "Leases", "before": 2}'    # becomes 1a
     api /series/1/folders.csv
 
+## Working out of order
+
+Publishing a box leaves the boxes in front of it only the numbers below its own. So first set aside
+as many as each of those might need in all. To go on from the example above:
+
+    api /series --json '{"title": "Farm papers"}'
+    api /series/2/boxes --json '{"label": "1", "set_aside": 50}'    # its id is 2
+    api /series/2/boxes --json '{"label": "2"}'                     # its id is 3
+    api /boxes/2/set-aside --json '{"count": 60}'                   # replaces the 50
+    api /boxes/3/folders --json '{"title": "Maps"}'                 # becomes 61
+    version=$(api /boxes/3/folders | sed 's/.*"version":"\([^"]*\)".*/\1/')
+    api /boxes/3/publish --json "{\"reviewed\": \"$version\"}"
+    api /boxes/2/folders --json '{"title": "Rent books"}'           # becomes 1
+    api /boxes/2                                                    # has "spare":59
+
+The numbers that a box hasn't used yet are *spare*, and the next box runs on after them. Publishing
+a box gives them up, and the unpublished boxes after it close up. So publishing in shelf order
+leaves no gaps, and a generous guess costs only a gap in front of a box that was published early.
+
+A box may outgrow its count. The unpublished boxes between two published ones are a *stretch*, and
+share the numbers there. Folders come first, and then spare numbers in shelf order, so the last
+boxes are left *short* first. Only when no spare number is left does a folder take a suffix.
+
+- **409 `no_room`:** raising that count, or adding a box with one, would leave a box in the stretch
+  short. Ask for less, or lower another count first.
+- **409 `earlier_unfinished`:** an earlier box in the stretch is unprocessed or claimed, and has no
+  spare number. Set some aside for it and read your box again, hand it in if it's finished, or send
+  `"anyway": true` beside `reviewed`.
+
 ## Routes
 
 Bodies are JSON, and `?` marks a field that may be left out. `before` is the id of the box or folder
@@ -64,18 +93,22 @@ a day, with the same `Idempotency-Key` header, is done only once.
 | `POST /series` `{title}` | Archivist | |
 | `GET /series/:id/folders.csv` | Archivist | The spreadsheet for the finding aid |
 | `GET /series/:id/boxes`, `GET /boxes/:id` | Signed in | `status` is `unprocessed`, `claimed`, `in_review` or `published` |
-| `POST /series/:id/boxes` `{label, before?}` | Archivist | |
+| `POST /series/:id/boxes` `{label, before?, set_aside?}` | Archivist | `set_aside` is its count, and is 0 if left out |
+| `POST /boxes/:id/set-aside` `{count}` | Archivist | How many numbers an unpublished box should have in all, from 0 to 1,000 |
 | `POST /boxes/:id/move` `{before?}` | Archivist | Only an unpublished box |
 | `DELETE /boxes/:id` | Archivist | Only an empty box |
 | `POST /boxes/:id/claim` | Signed in | Only an unprocessed box |
 | `POST /boxes/:id/release` | Editor | Makes it unprocessed again, and keeps its folders |
 | `POST /boxes/:id/submit` | Editor | Hands it in for review, which ends the claim |
-| `POST /boxes/:id/publish` `{reviewed}` | Archivist | Freezes its numbers for good, and ends any claim |
+| `POST /boxes/:id/publish` `{reviewed, anyway?}` | Archivist | Freezes its numbers for good, sets its count to 0, and ends any claim |
 | `GET /boxes/:id/folders` | Signed in | 500 at a time, in shelf order. Pass a reply's `next` as `?after=`. Each page has the whole box's `version` |
 | `POST /boxes/:id/folders` `{title, dates?, notes?, before?}` | Editor | |
 | `PUT /folders/:id` `{title, dates?, notes?}` | Editor | Replaces the description |
 | `POST /folders/:id/move` `{box_id, before?}` | Editor of both | Only from an unpublished box, within its series |
 | `DELETE /folders/:id` | Editor | Only from an unpublished box |
+
+Every reply that shows a box has its `set_aside`, its `spare` and its `folder_count`, and its
+`first_number` and `last_number`, which are text, or null if it's empty.
 
 A box's editors are its claimant and the archivist. `dates` is `{from, to}`, and each end is like
 `"1914"`, `"1914-08"` or `"1914-08-04"`. NOTES.md has the limits and the finer rules.
@@ -97,9 +130,20 @@ once, one of them gets 401, and both replies can take a second.
   share an id, and nor do two of its folders.
 - A folder that's added or moved to a published box gets a suffixed number.
 - Numbers run on across the whole series. Each unpublished folder has the next whole number after
-  the folder before it, and takes a suffix only if a published number leaves no room for that. So
-  until a box is published, they count 1, 2, 3. A change keeps this true, but it isn't checked of a
-  series whose rows were numbered by hand.
+  the folder or the spare number before it, and takes a suffix only if a published number leaves no
+  room for that. Each unpublished box has the spare numbers that its count asks for, or else as many
+  as leave one whole number for each later folder in its stretch. So until a box is published, they
+  count 1, 2, 3, and skip only to make a box up to its count. A change keeps this true, but it isn't
+  checked of a series whose rows were numbered by hand.
+- While numbers run on like that, no unpublished folder has a suffix if a box in its stretch has a
+  spare number, or if the stretch has room for all its counts and folders.
+- Starting from an empty series, if no box is moved and no unpublished one ever has more folders
+  than its count, no unpublished folder gets a suffix, in whatever order they're filled and published.
+- Only the archivist changes a count, by setting it, or by publishing or deleting its box. A count
+  is raised, or a box is added with one, only if that leaves no box in the stretch short.
+- Publishing leaves the box's own numbers as they were, and every earlier box. It changes later ones
+  only if it had spare numbers. Without `anyway`, it's refused if an earlier box in the stretch is
+  unprocessed or claimed and has no spare number.
 - A box or a folder goes just where it was sent. The others stay where they were, in order.
 - A claim is made only on an unprocessed box, and only for the person who asks. Not even the
   archivist can pass one on. It ends only when that box is released, handed in, published or
@@ -109,7 +153,8 @@ once, one of them gets 401, and both replies can take a second.
 - Publishing changes nothing unless the version that was reviewed is the current one, as those two
   are passed in.
 - A change is accepted whenever the routes' table and NOTES.md allow it, and any new id is
-  unused. One that's refused changes nothing.
+  unused. One that's refused changes nothing. (For a raised count or a new box's, that leaves out a
+  series that has an empty published box, which could only be made by hand.)
 
 **Proved of the rows** that are loaded and saved (src/shelf_rows.stet):
 
@@ -138,7 +183,10 @@ libraries on trust. So these are only tested:
   description as it was typed, and that lists and the spreadsheet show what's stored. Generated
   sequences of requests are compared with a plain model of the spec.
 - That a version changes just when its box's list does, that a page has the version of its own
-  folders, and that a change which arrives as the box is published isn't frozen with it.
+  folders, and that a change which arrives as the box is published isn't frozen with it, a change
+  of count included.
+- A box's `folder_count`, `first_number` and `last_number`, which code a refusal has, and which box
+  the warning names.
 - That a box's pages have each of its folders once, whatever changes between them.
 - Loading a series' rows, saving just what the change left, and the lock that makes simultaneous
   changes take turns. The gate tries each race in about 200 orders, and generated mixes of three
@@ -155,4 +203,5 @@ libraries on trust. So these are only tested:
 **Checked at run time.** Each time a series is loaded for a change, its numbers have to be in order,
 its ids distinct and each folder in one of its boxes. A new box's or folder's id has to be unused
 in that series. Otherwise the request gets a 500. The database also refuses an id that another
-series has, a repeated number, and any change to a published folder's number or box.
+series has, a repeated number, any change to a published folder's number or box, more spare numbers
+than a box's count, and a count on a published box.

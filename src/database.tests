@@ -28,6 +28,8 @@ test "the database itself guards published numbers" {
     expect is_refused("delete from folder where id = 1")
     expect is_refused("update box set status = 'unprocessed' where id = 1")
     expect is_refused("update box set label = '9' where id = 1")
+    expect is_refused("update box set set_aside = 1 where id = 1")
+    expect is_refused("update box set spare = 1 where id = 2")
     expect is_refused("update folder set whole = 1 where id = 2")
     expect is_refused("update folder set box_id = 1 where id = 2")
     expect is_refused("insert into folder (series_id, box_id, whole, suffix) values (1, 1, 9, '')")
