@@ -2,7 +2,9 @@
 
 ## Open questions
 
-None.
+- Should sending a box back take it from someone else who has claimed it since it was released? The
+  ticket's refusals leave that case out, but it would break rule 5. So it gets 409 `not_available`,
+  and the archivist can release the box first and then send it back.
 
 ## Rules that must always hold
 
@@ -26,6 +28,8 @@ None.
 13. No unpublished folder has a suffix while a box in its stretch has a spare number. A stretch is a
     run of unpublished boxes between published ones, or the series' ends.
 14. Setting aside never changes a published number.
+15. Only an archivist can send a box back, and it goes to nobody but the person in `handed_in_by`.
+16. Sending back changes no folder, number, count or version, in that box or any other.
 
 ## Other rules
 
@@ -36,8 +40,8 @@ None.
   claimed and has no spare number, even if it has just filled its count. The message has the first
   such box's label, in quotes unless it's one plain word, and with any `"` or `\` in it escaped.
   That check comes last, and it's the only one that `anyway` skips.
-- A box's count starts at 0. It stays through claiming, releasing, handing in and moving, and goes
-  when the box is published or deleted. The unpublished boxes after it then close up.
+- A box's count starts at 0. It stays through claiming, releasing, handing in, sending back and
+  moving, and goes when the box is published or deleted. The unpublished boxes after it then close up.
 - A stretch's folders have first call on its whole numbers. What's left goes to its boxes as spare
   numbers, in shelf order. A box that's left short keeps its count, and gets them when there's room.
 - Raising a count, or adding a box with one above 0, gets 409 `no_room` if any box in that stretch
@@ -64,7 +68,12 @@ None.
 - Apart from `earlier_unfinished`, the archivist may publish any box that has a folder, whether or
   not it was handed in, by sending its current version. Any other text gets 409 `box_changed`, even
   for an empty box, and changes nothing. A volunteer gets 403, whatever they send.
-- To send a box back from review, the archivist releases it, and a volunteer claims it again.
+- A box's `handed_in_by` starts as null, even if it was handed in before that was recorded. Handing
+  in a claimed box sets it to the claimant, whoever asks. Nothing else changes it.
+- Sending back gets 404 for an unknown box, then 403 for a volunteer, and then 409: `published`,
+  `not_handed_in` if `handed_in_by` is null, `not_active` if that person is disabled, even if they
+  already have the box, and last `not_available` if someone else has claimed it. Otherwise, sending
+  back a box that they already have succeeds and changes nothing. No mail is sent.
 - The archivist may delete an empty box even if it's claimed, which ends that claim.
 - A volunteer may hold several boxes, and a claim doesn't expire. A disabled volunteer's boxes stay
   claimed until the archivist releases them.
