@@ -108,7 +108,8 @@ a day, with the same `Idempotency-Key` header, is done only once.
 | `DELETE /folders/:id` | Editor | Only from an unpublished box |
 
 Every reply that shows a box has its `set_aside`, its `spare` and its `folder_count`, and its
-`first_number` and `last_number`, which are text, or null if it's empty.
+`first_number` and `last_number`, which are text, or null if it's empty. It also has `handed_in_by`,
+which is the id of whoever had claimed it when it was last handed in with a claimant, or else null.
 
 A box's editors are its claimant and the archivist. `dates` is `{from, to}`, and each end is like
 `"1914"`, `"1914-08"` or `"1914-08-04"`. NOTES.md has the limits and the finer rules.

@@ -33,6 +33,7 @@ data BoxView is Row {
   label: Text,
   status: Status,
   claimant: Text?,
+  handed_in_by: Text?,
   set_aside: Int,
   spare: Int,
   folder_count: Int,
@@ -44,12 +45,13 @@ BoxView is Json { writes_null = true }
 
 fn views(edit tx: Tx, which: sql.Fragment<BoxView>) -> List<BoxView> {
   tx.all<BoxView>("""
-    select box.id, box.series_id, label, status, claimant, set_aside, spare,
+    select box.id, box.series_id, label, status, claimant, handed_in_by, set_aside, spare,
       count(folder.id) as folder_count,
       (array_agg(whole || suffix order by whole, suffix))[1] as first_number,
       (array_agg(whole || suffix order by whole desc, suffix desc))[1] as last_number
     from {access.boxes()} left join {access.folders()} on box_id = box.id where {which}
-    group by box.id, box.series_id, position, label, status, claimant, set_aside, spare
+    group by box.id, box.series_id, position, label, status, claimant, handed_in_by,
+      set_aside, spare
     order by position
     """)
 }

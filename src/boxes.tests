@@ -41,6 +41,28 @@ test "a box is claimed, released and handed in" {
   })
 }
 
+test "a box remembers the last claimant who handed it in" {
+  with_server(() => {
+    archivist = signed_in("archivist")
+    (ann, bo) = (volunteer(archivist, "ann"), volunteer(archivist, "bo"))
+    add_series(archivist, boxes: 1)
+    expect archivist.post("/boxes/1/submit", "").json_at("handed_in_by") == "null"
+    expect archivist.post("/boxes/1/release", "").status() == 200
+
+    ann_id = ann.post("/boxes/1/claim", "").text_at("claimant")
+    expect ann.post("/boxes/1/submit", "").text_at("handed_in_by") == ann_id
+    expect archivist.post("/boxes/1/release", "").text_at("handed_in_by") == ann_id
+
+    // Bo's claim doesn't count if it ends in another way.
+    expect bo.post("/boxes/1/claim", "").text_at("handed_in_by") == ann_id
+    expect bo.post("/boxes/1/release", "").text_at("handed_in_by") == ann_id
+    expect bo.post("/boxes/1/claim", "").status() == 200
+    add_folders(bo, 1, ["Deeds"])
+    expect publish(archivist, 1).text_at("handed_in_by") == ann_id
+    expect bo.get("/series/1/boxes").text_at("items.0.handed_in_by") == ann_id
+  })
+}
+
 test "a box shows how many folders it has, and their first and last numbers" {
   with_server(() => {
     archivist = signed_in("archivist")

@@ -45,6 +45,10 @@ fn send(client: TestClient, action: Action, label: Str) -> Reply {
 }
 
 // `people` has the id of each Who.
+fn who_is(id: Text, people: [Text]) -> model.Who {
+  model.Who.all[people.find(id) else panic("nobody else acts")]
+}
+
 fn seen_by(client: TestClient, people: [Text]) -> List<SeenBox> {
   listed = client.get("/series/1/boxes")
   List.filled_by(listed.int_at("items.size"), at => {
@@ -54,14 +58,13 @@ fn seen_by(client: TestClient, people: [Text]) -> List<SeenBox> {
       id,
       state: match listed.text_at("items.{at}.status") {
         "unprocessed" => :free
-        "claimed" => {
-          claimant = listed.text_at("items.{at}.claimant")
-          :held(model.Who.all[people.find(claimant) else panic("nobody else acts")])
-        }
+        "claimed" => :held(who_is(listed.text_at("items.{at}.claimant"), people))
         "in_review" => :handed_in
         "published" => :frozen
         else => panic("there's no other status")
       },
+      handed_in_by: json.decode<Text?>(listed.json_at("items.{at}.handed_in_by"))
+        .map(person => who_is(person, people)),
       set_aside: listed.int_at("items.{at}.set_aside"),
       spare: listed.int_at("items.{at}.spare"),
       folders: List.filled_by(

@@ -36,7 +36,14 @@ pub data Action {
 }
 
 // A box as the program shows it, with each folder's id and printed number.
-pub data SeenBox { id: Int, state: State, set_aside: Int, spare: Int, folders: List<(Int, Text)> }
+pub data SeenBox {
+  id: Int,
+  state: State,
+  handed_in_by: Who?,
+  set_aside: Int,
+  spare: Int,
+  folders: List<(Int, Text)>,
+}
 
 pub type State = free | held(Who) | handed_in | frozen
 
@@ -45,6 +52,7 @@ pub type State = free | held(Who) | handed_in | frozen
 data ModelBox {
   id: Int,
   state: State = :free,
+  handed_in_by: Who? = none,
   folders: List<Int> = [],
   count: Int = 0,
   whole_below: Int = 0,
@@ -140,7 +148,10 @@ pub fn Model.apply(edit self, action: Action, new_id: Int) {
     :set_aside => @boxes[at].count = action.count
     :claim_box => @boxes[at].state = :held(action.who)
     :release_box => @boxes[at].state = :free
-    :submit_box => @boxes[at].state = :handed_in
+    :submit_box => {
+      if @boxes[at].state is :held(who) { @boxes[at].handed_in_by = who }
+      @boxes[at].state = :handed_in
+    }
     :publish_box => if @boxes[at].state != :frozen { @freeze(at) }
     :add_folder => @boxes[at].file(new_id, action.before)
     :remove_folder => @take_out(action.folder_id)
@@ -232,6 +243,7 @@ pub fn Model.check(edit self, seen: [SeenBox]) {
     == @boxes.map(box => (box.id, box.state, copy box.folders))
 
   for at, box in seen {
+    expect box.handed_in_by == @boxes[at].handed_in_by
     expect box.set_aside == @boxes[at].count and box.spare == @spare(at)
     if box.spare > 0 {
       Stretch { from, to, .. } = @stretch_of(at)

@@ -25,6 +25,7 @@ pub type Count = Int where 0 <= it <= 1_000
 
 // `set_aside` is how many numbers the box should have in all. `spare` is how many unused ones it
 // really has after its last folder, which is worked out along with the folders' numbers.
+// `handed_in_by` is the last claimant whose claim ended with the box being handed in.
 pub data Box {
   id: Int,
   label: Text,
@@ -32,6 +33,7 @@ pub data Box {
   folders: List<Folder> = [],
   set_aside: Count = 0,
   spare: Count = 0,
+  handed_in_by: Text? = none,
 }
 
 // A series as one user has opened it. Each method acts as that user.
@@ -94,6 +96,12 @@ pub type Shelf { user: User, pub readonly boxes: List<Box> }
   claim every method except [set_aside, publish_box, remove_box] {
     every box in old @boxes {
       @boxes.any(later => later.id == box.id and later.set_aside == box.set_aside)
+    }
+  }
+  // Only handing a box in changes who it was handed in by.
+  claim every method except [submit_box, hand_over] {
+    every box in old @boxes, later in @boxes {
+      if later.id == box.id { later.handed_in_by == box.handed_in_by }
     }
   }
   // A volunteer can only claim an unprocessed box, and then edit its folders or give it up.
@@ -357,7 +365,7 @@ pub fn Shelf.release_box(edit self, id: Int) {
 // Hands the box to the archivist for review, which ends the claim.
 pub fn Shelf.submit_box(edit self, id: Int) {
   claim succeeds == can_hand_over(old @boxes, @user, id)
-  claim if succeeds { has_only_restaged(old @boxes, @boxes, id, :in_review) }
+  claim if succeeds { has_only_handed_in(old @boxes, @boxes, id) }
 
   @hand_over(id, :in_review)
 }
@@ -365,11 +373,16 @@ pub fn Shelf.submit_box(edit self, id: Int) {
 fn Shelf.hand_over(edit self, id: Int, take stage: Stage) {
   proved require stage is :unprocessed | :in_review
   claim succeeds == can_hand_over(old @boxes, @user, id)
-  claim if succeeds { has_only_restaged(old @boxes, @boxes, id, stage) }
+  claim if succeeds and stage is :unprocessed { has_only_restaged(old @boxes, @boxes, id, stage) }
+  claim if succeeds and stage is :in_review { has_only_handed_in(old @boxes, @boxes, id) }
 
   at = find_box(@boxes, id)
   @user.check_may_edit(@boxes[at])
   @boxes[at].check_not_published()
+  if stage is :in_review and @boxes[at].stage is :claimed(claimant) {
+    @boxes[at].handed_in_by = claimant
+  }
+
   @boxes[at].stage = stage
   proof restaging_moves_no_number(old @boxes, @boxes)
 }

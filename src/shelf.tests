@@ -266,6 +266,8 @@ fn Shelf.perform(edit self, action: Action, new_id: Int) {
   }
 }
 
+fn who_is(name: Str) -> model.Who { model.Who.from_name(name) else panic("nobody else acts") }
+
 fn check_against_model(steps: [Step]) {
   var shelf = with_boxes(0), expected = Model()
   for turn, step in model.opening_steps() + steps {
@@ -282,10 +284,11 @@ fn check_against_model(steps: [Step]) {
       id: box.id,
       state: match box.stage {
         :unprocessed => :free
-        :claimed(name) => :held(model.Who.from_name(name) else panic("nobody else acts"))
+        :claimed(name) => :held(who_is(name))
         :in_review => :handed_in
         :published => :frozen
       },
+      handed_in_by: box.handed_in_by.map(name => who_is(name)),
       set_aside: box.set_aside,
       spare: box.spare,
       folders: box.folders.map(folder => (folder.id, "{folder.number}")),

@@ -38,7 +38,7 @@ proof fn empty_box_adds_no_folder(fewer: [Box], more: [Box], empty: Int, from: I
 
 proof fn restaging_moves_no_number(before: [Box], after: [Box]) {
   require after.size == before.size and every at, box in before {
-    after[at] == Box { ..box, stage: after[at].stage }
+    after[at] == Box { ..box, stage: after[at].stage, handed_in_by: after[at].handed_in_by }
       and (after[at].stage is :published) == (box.stage is :published)
   }
 

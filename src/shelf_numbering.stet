@@ -113,6 +113,7 @@ spec fn differs_only_in_numbers(before: Box, after: Box) -> Bool {
     and after.label == before.label
     and after.stage == before.stage
     and after.set_aside == before.set_aside
+    and after.handed_in_by == before.handed_in_by
     and has_same_folders(before.folders, after.folders)
 }
 
@@ -251,6 +252,7 @@ fn insert_folder(edit boxes: List<Box>, at: Size, place: Size, id: Int) {
     == folder_ids((old boxes)[at])[..place] + [id] + folder_ids((old boxes)[at])[place..]
   claim boxes[at].id == (old boxes)[at].id and boxes[at].label == (old boxes)[at].label
   claim boxes[at].stage == (old boxes)[at].stage and has_received(boxes[at], id)
+  claim boxes[at].handed_in_by == (old boxes)[at].handed_in_by
   claim every other, box in old boxes { other == at or differs_only_in_numbers(box, boxes[other]) }
   claim every other, box in old boxes {
     if box.stage is :published { is_still_citable(box, boxes[other]) }

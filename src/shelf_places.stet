@@ -25,6 +25,20 @@ spec fn has_only_restaged(before: [Box], after: [Box], id: Int, stage: Stage) ->
   }
 }
 
+// Likewise for a box that's now in review. If it was claimed, it was handed in by that claimant.
+spec fn has_only_handed_in(before: [Box], after: [Box], id: Int) -> Bool {
+  after.size == before.size and every at, box in before {
+    after[at]
+      == if box.id != id {
+        box
+      } else if box.stage is :claimed(claimant) {
+        Box { ..box, stage: :in_review, handed_in_by: claimant }
+      } else {
+        Box { ..box, stage: :in_review }
+      }
+  }
+}
+
 spec fn is_only_renumbered(before: [Box], after: [Box]) -> Bool {
   after.size == before.size and every at, box in before { differs_only_in_numbers(box, after[at]) }
 }

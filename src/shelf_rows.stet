@@ -17,6 +17,7 @@ pub data BoxRow {
   label: Text,
   status: Status,
   claimant: Text?,
+  handed_in_by: Text?,
   set_aside: Count,
   spare: Count,
 }
@@ -93,6 +94,7 @@ spec fn is_row_of(row: BoxRow, box: Box) -> Bool {
   row.label == box.label
     and row.set_aside == box.set_aside
     and row.spare == box.spare
+    and row.handed_in_by == box.handed_in_by
     and match box.stage {
       :unprocessed => row.status is :unprocessed
       :claimed(id) => row.status is :claimed and row.claimant == id
@@ -154,8 +156,16 @@ pub fn Rows.to_boxes(self) -> List<Box> {
 
     var folders = copy contents.get(entry.key) else []
     folders.sort_with((a, b) => a.number < b.number)
-    BoxRow { label, set_aside, spare, .. } = entry.value
-    boxes.push(Box { id: entry.key, label, stage: entry.value.stage(), folders, set_aside, spare })
+    BoxRow { label, set_aside, spare, handed_in_by, .. } = entry.value
+    boxes.push(Box {
+      id: entry.key,
+      label,
+      stage: entry.value.stage(),
+      folders,
+      set_aside,
+      spare,
+      handed_in_by,
+    })
   }
 
   boxes
@@ -286,6 +296,7 @@ fn BoxRow.of(box: Box, position: Int) -> BoxRow {
     label: box.label,
     status,
     claimant,
+    handed_in_by: box.handed_in_by,
     set_aside: box.set_aside,
     spare: box.spare,
   }
