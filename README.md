@@ -100,6 +100,7 @@ a day, with the same `Idempotency-Key` header, is done only once.
 | `POST /boxes/:id/claim` | Signed in | Only an unprocessed box |
 | `POST /boxes/:id/release` | Editor | Makes it unprocessed again, and keeps its folders |
 | `POST /boxes/:id/submit` | Editor | Hands it in for review, which ends the claim |
+| `POST /boxes/:id/send-back` | Archivist | Makes an unpublished box claimed by the person in `handed_in_by`, unless they're disabled. If someone else has claimed it, release it first |
 | `POST /boxes/:id/publish` `{reviewed, anyway?}` | Archivist | Freezes its numbers for good, sets its count to 0, and ends any claim |
 | `GET /boxes/:id/folders` | Signed in | 500 at a time, in shelf order. Pass a reply's `next` as `?after=`. Each page has the whole box's `version` |
 | `POST /boxes/:id/folders` `{title, dates?, notes?, before?}` | Editor | |

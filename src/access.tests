@@ -52,6 +52,8 @@ fn set_up(name: Str) -> Customer {
   expect archivist.delete("/boxes/{spare_id}").status() == 204
 
   expect set_aside(archivist, unprocessed, 5).status() == 200
+  expect claimant.post("/boxes/{claimed}/submit", "").status() == 200
+  expect archivist.post("/boxes/{claimed}/send-back", "").status() == 200
   expect claimant.post("/boxes/{in_review}/submit", "").status() == 200
   expect publish(archivist, published).status() == 200
 
@@ -63,12 +65,13 @@ fn set_up(name: Str) -> Customer {
       (claimant, "POST /series/*"),
       (claimant, "POST /boxes/:id/move"),
       (claimant, "POST /boxes/:id/set-aside"),
+      (claimant, "POST /boxes/:id/send-back"),
       (claimant, "POST /boxes/:id/publish"),
       (claimant, "DELETE /boxes/:id"),
       (former, "/* except /login /password /forgot-password /healthz"),
     ],
     never_changes: [
-      ([other], "select id, status, claimant from box where id = {claimed}"),
+      ([other], "select id, status, claimant, handed_in_by from box where id = {claimed}"),
       (
         [other],
         "select box_id, description.* from folder join description on folder_id = id where box_id = {claimed} order by id",

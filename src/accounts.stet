@@ -98,6 +98,11 @@ fn list_people(_: Staff<Text>) -> People {
   People { items: members_sql.list().items.map(member => Person.of(member)) }
 }
 
+// A transaction can't read an account, so call this before one.
+pub fn disabled_ids() -> List<Text> {
+  members_sql.list().items.filter(member => member.disabled).map(member => copy member.id)
+}
+
 // Inviting someone again before they've chosen a password replaces their code.
 fn invite(archivist: Staff<Text>, edit tx: Tx, given: Address) -> Response {
   member = password_reset.invite(edit tx, given.email, members.as_staff(archivist), accounts)

@@ -203,7 +203,10 @@ test "only the archivist can tell whether an address has been invited" {
     )
     _ = anonymous().post("/forgot-password", address_of("ann"))
     _ = try_login("ann", "a wrong password")
-    for outsider in [bo, anonymous()] { _ = publish_version(outsider, 1, "ann@example.org") }
+    for outsider in [bo, anonymous()] {
+      _ = publish_version(outsider, 1, "ann@example.org")
+      _ = outsider.post("/boxes/1/send-back", "")
+    }
   })
 }
 

@@ -24,6 +24,7 @@ pub fn add_routes(edit router: http.Router<Text>) {
   router.change("POST /boxes/:id/claim", claim_box)
   router.change("POST /boxes/:id/release", release_box)
   router.change("POST /boxes/:id/submit", submit_box)
+  router.change_after("POST /boxes/:id/send-back", find_disabled, send_back_box)
   router.change("POST /boxes/:id/publish", publish_box)
 }
 
@@ -125,6 +126,25 @@ fn release_box(caller: MaybeStaff<Text>, edit tx: Tx, id: Int) -> BoxView {
 fn submit_box(caller: MaybeStaff<Text>, edit tx: Tx, id: Int) -> BoxView {
   change_around_box(edit tx, id, user_of(caller), shelf => shelf.submit_box(id))
   view(edit tx, id)
+}
+
+data SendBack { box_id: Int, disabled: List<Text> }
+
+// Who handed the box in can change until its series is locked, so this finds everyone who's
+// disabled. Someone who's disabled just afterward keeps the box, as they would any other claim.
+fn find_disabled(_: MaybeStaff<Text>, take _key: http.CallKey, id: Int) -> SendBack {
+  SendBack { box_id: id, disabled: accounts.disabled_ids() }
+}
+
+fn send_back_box(caller: MaybeStaff<Text>, edit tx: Tx, asked: SendBack) -> BoxView {
+  SendBack { box_id, disabled } = asked
+  change_around_box(
+    edit tx,
+    box_id,
+    user_of(caller),
+    shelf => shelf.send_back_box(box_id, disabled),
+  )
+  view(edit tx, box_id)
 }
 
 data Review is Json { reviewed: Text, anyway: Bool = false }

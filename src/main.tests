@@ -27,6 +27,7 @@ fn send(client: TestClient, action: Action, label: Str) -> Reply {
     :claim_box => client.post("{box}/claim", "")
     :release_box => client.post("{box}/release", "")
     :submit_box => client.post("{box}/submit", "")
+    :send_back_box => client.post("{box}/send-back", "")
     :publish_box => {
       page = client.get("{box}/folders")
       is_known = action.has_read_box and page.status() == 200

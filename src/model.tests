@@ -11,6 +11,7 @@ pub type Kind =
   | claim_box
   | release_box
   | submit_box
+  | send_back_box
   | publish_box
   | add_folder
   | remove_folder
@@ -123,6 +124,9 @@ pub fn Model.allows(self, action: Action) -> Bool {
       is_archivist and box.state != :frozen and (action.count <= box.count or @has_room(action))
     :claim_box => box.state == :free or box.state == :held(action.who)
     :release_box | :submit_box => may_edit and box.state != :frozen
+    :send_back_box => is_archivist
+      and box.handed_in_by is some(who)
+      and (box.state is :free | :handed_in or box.state == :held(who))
     :publish_box => is_archivist
       and not box.folders.is_empty()
       and (box.state == :frozen
@@ -152,6 +156,7 @@ pub fn Model.apply(edit self, action: Action, new_id: Int) {
       if @boxes[at].state is :held(who) { @boxes[at].handed_in_by = who }
       @boxes[at].state = :handed_in
     }
+    :send_back_box => @boxes[at].state = :held(@boxes[at].handed_in_by else panic("it was allowed"))
     :publish_box => if @boxes[at].state != :frozen { @freeze(at) }
     :add_folder => @boxes[at].file(new_id, action.before)
     :remove_folder => @take_out(action.folder_id)

@@ -87,6 +87,10 @@ pub fn set_aside(client: TestClient, box_id: Int, count: Int) -> Reply {
   client.post("/boxes/{box_id}/set-aside", json.object().put("count", count).finish())
 }
 
+pub fn is_refused(reply: Reply, code: Str) -> Bool {
+  reply.status() == 409 and reply.text_at("code") == code
+}
+
 pub fn version_of(client: TestClient, box_id: Int) -> Text {
   client.get("/boxes/{box_id}/folders").text_at("version")
 }

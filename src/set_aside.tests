@@ -2,8 +2,8 @@
 import json
 import server/scenarios { Reply, TestClient, kill, start }
 import ./scene {
-  add_folders, add_series, folder_list, publish, publish_version, set_aside, signed_in, version_of,
-  volunteer, with_server,
+  add_folders, add_series, folder_list, is_refused, publish, publish_version, set_aside, signed_in,
+  version_of, volunteer, with_server,
 }
 
 with scenarios
@@ -42,10 +42,6 @@ fn shown(box: Reply) -> Text {
   ["set_aside", "spare", "folder_count", "first_number", "last_number"]
     .map(name => box.json_at(name))
     .join(" ")
-}
-
-fn is_refused(reply: Reply, code: Str) -> Bool {
-  reply.status() == 409 and reply.text_at("code") == code
 }
 
 test "a later box keeps its numbers and its version while an earlier one fills its count" {

@@ -76,8 +76,10 @@ pub type Shelf { user: User, pub readonly boxes: List<Box> }
     @boxes.size == (old @boxes).size
       and every at, box in old @boxes { @boxes[at].id == box.id and @boxes[at].label == box.label }
   }
-  // Not even the archivist passes a claim on, or makes one for someone else.
-  claim every method { passes_no_claim_on(old @boxes, @boxes, @user.id) }
+  // Not even the archivist passes a claim on, or makes one for someone who didn't hand that box in.
+  claim every method { passes_no_claim_on(old @boxes, @boxes, @user) }
+  // No other change makes a claim for someone else.
+  claim every method except [send_back_box] { claims_only_for(old @boxes, @boxes, @user.id) }
   // No other change ends a claim, or takes a box to another stage. These touch only the box that
   // they name.
   claim every method except [
@@ -85,6 +87,7 @@ pub type Shelf { user: User, pub readonly boxes: List<Box> }
     release_box,
     submit_box,
     hand_over,
+    send_back_box,
     publish_box,
     remove_box,
   ] {
@@ -115,7 +118,22 @@ pub spec fn keeps_published(before: [Box], after: [Box]) -> Bool {
   }
 }
 
-pub spec fn passes_no_claim_on(before: [Box], after: [Box], actor: Text) -> Bool {
+pub spec fn passes_no_claim_on(before: [Box], after: [Box], actor: User) -> Bool {
+  every later in after {
+    if later.stage is :claimed(holder) {
+      any box in before {
+        box.id == later.id
+          and (box.stage == later.stage
+            or (box.stage is :unprocessed and holder == actor.id)
+            or (box.stage is :unprocessed | :in_review
+              and actor.is_archivist
+              and box.handed_in_by == holder))
+      }
+    }
+  }
+}
+
+spec fn claims_only_for(before: [Box], after: [Box], actor: Text) -> Bool {
   every later in after {
     if later.stage is :claimed(holder) {
       any box in before {
@@ -384,6 +402,51 @@ fn Shelf.hand_over(edit self, id: Int, take stage: Stage) {
   }
 
   @boxes[at].stage = stage
+  proof restaging_moves_no_number(old @boxes, @boxes)
+}
+
+// Makes the box claimed by whoever handed it in, unless their id is among the `disabled`.
+pub fn Shelf.send_back_box(edit self, id: Int, disabled: [Text]) {
+  claim succeeds
+    == (@user.is_archivist and any box in old @boxes {
+      box.id == id
+        and box.handed_in_by is some(person)
+        and not disabled.has(person)
+        and (box.stage is :unprocessed | :in_review or box.stage == :claimed(person))
+    })
+
+  claim every box in old @boxes {
+    if succeeds and box.id == id {
+      box.handed_in_by is some(person)
+        and has_only_restaged(old @boxes, @boxes, id, :claimed(person))
+    }
+  }
+
+  // Nobody loses a box that they're working on, and no folder, number or count changes.
+  claim every at, box in old @boxes {
+    @boxes[at]
+      == if box.stage is :claimed(_) { box } else { Box { ..box, stage: @boxes[at].stage } }
+  }
+
+  @user.check_is_archivist()
+  at = find_box(@boxes, id)
+  @boxes[at].check_not_published()
+  person = @boxes[at].handed_in_by else fail error.conflict(
+    "No claimant is known to have handed this box in.",
+    code: "not_handed_in",
+  )
+  if disabled.has(person) {
+    fail error.conflict("The person who handed this box in is disabled.", code: "not_active")
+  }
+
+  if @boxes[at].stage is :claimed(claimant) and claimant != person {
+    fail error.conflict(
+      "Someone else has claimed this box. Release it first.",
+      code: "not_available",
+    )
+  }
+
+  @boxes[at].stage = :claimed(person)
   proof restaging_moves_no_number(old @boxes, @boxes)
 }
 

@@ -45,7 +45,7 @@ test "a claimed box is nobody else's until it's released" {
   expect bo.boxes[0].stage == :claimed("bo")
 }
 
-test "a box that's in review is the archivist's, who can send it back" {
+test "a box that's in review is the archivist's, who can release it" {
   var shelf = with_boxes(1).opened_by(volunteer("ann"))
   shelf.claim_box(1)
   shelf.submit_box(1)
@@ -253,6 +253,7 @@ fn Shelf.perform(edit self, action: Action, new_id: Int) {
     :claim_box => @claim_box(action.box_id)
     :release_box => @release_box(action.box_id)
     :submit_box => @submit_box(action.box_id)
+    :send_back_box => @send_back_box(action.box_id, disabled: [])
     :publish_box => @publish_box(
       action.box_id,
       if action.has_read_box { "v2" } else { "v1" },
