@@ -1,4 +1,6 @@
 // Sending a box back, through the whole server.
+import sim
+import tasks
 import server/scenarios { Reply, TestClient, checkpoint, consistently, kill, start }
 import ./scene {
   add_folders, add_series, folder_list, is_refused, publish, publish_version, set_aside, signed_in,
@@ -167,5 +169,64 @@ test "where several refusals apply, the first is given" {
     }
 
     expect send_back(bob, 9).status() == 404
+  })
+}
+
+// With a seed, the gate tries about 200 orders. Without one it stops after a few.
+test "when a box is sent back as someone else claims it, exactly one of them gets it" (
+  _order: sim.Seed,
+) {
+  set_time_limit(5m)
+  with_server(() => {
+    (archivist, ann, bob) = set_up()
+    _ = list_box(ann, 1)
+    expect archivist.post("/boxes/1/release", "").status() == 200
+    (sent, claimed) = simulate(
+      only: [],
+      () => tasks.all(() => send_back(archivist, 1), () => bob.post("/boxes/1/claim", "")),
+    )
+
+    (winner, loser) = if sent.status() == 200 { (sent, claimed) } else { (claimed, sent) }
+    expect is_refused(loser, "not_available") and winner.body == archivist.get("/boxes/1").body
+  })
+}
+
+test "a box doesn't go back to a disabled person for whom it's handed in at that moment" (
+  _order: sim.Seed,
+) {
+  set_time_limit(5m)
+  with_server(() => {
+    (archivist, ann, bob) = set_up()
+    _ = list_box(ann, 1)
+    expect archivist.post("/boxes/1/release", "").status() == 200
+    bob_id = bob.post("/boxes/1/claim", "").text_at("claimant")
+    expect archivist.post("/people/{bob_id}/disable", "").status() == 204
+    (sent, _) = simulate(
+      only: [],
+      () => tasks.all(() => send_back(archivist, 1), () => archivist.post("/boxes/1/submit", "")),
+    )
+
+    expect is_refused(sent, "not_available") or is_refused(sent, "not_active")
+    expect shown(archivist.get("/boxes/1")) == "in_review null {bob_id}"
+  })
+}
+
+test "someone who's disabled as their box is sent back can't edit it" (_order: sim.Seed) {
+  set_time_limit(5m)
+  with_server(() => {
+    (archivist, ann, _) = set_up()
+    ann_id = list_box(ann, 1)
+    (sent, disabling) = simulate(
+      only: [],
+      () => tasks.all(
+        () => send_back(archivist, 1),
+        () => archivist.post("/people/{ann_id}/disable", ""),
+      ),
+    )
+
+    expect disabling.status() == 204
+    expect shown(archivist.get("/boxes/1"))
+      == if is_refused(sent, "not_active") { "in_review null {ann_id}" } else { shown(sent) }
+    expect ann.post("/boxes/1/folders", `{"title":"Deeds"}`).status() == 401
   })
 }

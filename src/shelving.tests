@@ -9,7 +9,8 @@ import ./database
 import ./numbers { Number }
 import ./shelf { Box, Folder }
 
-// Box 1 is Ann's, box 2 is Bo's and has folder 1, and box 3 is unprocessed.
+// Box 1 is Ann's, box 2 is Bo's and has folder 1, and box 3 is unprocessed. Ann once handed
+// in box 2, and Bo box 3.
 const seed = db.step(
   "seed",
   """
@@ -18,6 +19,8 @@ const seed = db.step(
     insert into series (title) values ('Mill papers');
     insert into box (series_id, position, label, status, claimant)
     values (1, 0, '1', 'claimed', 'ann'), (1, 1, '2', 'claimed', 'bo'), (1, 2, '3', 'unprocessed', null);
+    update box set handed_in_by = 'ann' where id = 2;
+    update box set handed_in_by = 'bo' where id = 3;
     insert into folder (series_id, box_id, whole, suffix) values (1, 2, 1, '');
     insert into description (folder_id, title, notes) values (1, 'Maps', '')
     """,
@@ -31,8 +34,8 @@ fn seeded_boxes() -> List<Box> {
   maps = Folder { id: 1, number: Number { whole: 1 } }
   [
     Box { id: 1, label: "1", stage: :claimed("ann") },
-    Box { id: 2, label: "2", stage: :claimed("bo"), folders: [maps] },
-    Box { id: 3, label: "3" },
+    Box { id: 2, label: "2", stage: :claimed("bo"), folders: [maps], handed_in_by: "ann" },
+    Box { id: 3, label: "3", handed_in_by: "bo" },
   ]
 }
 
@@ -49,6 +52,9 @@ table Change             | who: Str {
   remove_maps            | "bo"
   move_maps              | "archivist"
   release_second         | "archivist"
+  submit_second          | "bo"
+  send_back_second       | "archivist"
+  send_back_third        | "archivist"
   publish_second         | "archivist"
   move_second            | "archivist"
   remove_third           | "archivist"
@@ -66,6 +72,9 @@ fn Change.apply(self, edit shelf: Shelf, new_id: Int) {
     :remove_maps => shelf.remove_folder(1)
     :move_maps => shelf.move_folder(1, 3, none)
     :release_second => shelf.release_box(2)
+    :submit_second => shelf.submit_box(2)
+    :send_back_second => shelf.send_back_box(2, disabled: [])
+    :send_back_third => shelf.send_back_box(3, disabled: [])
     :publish_second => shelf.publish_box(2, "v1", "v1", anyway: true)
     :move_second => shelf.move_box(2, 1)
     :remove_third => shelf.remove_box(3)

@@ -216,6 +216,14 @@ def check_largest(archivist):
     psql(f"update box set set_aside = 0, spare = 0 where series_id = {series}")
     call(archivist, "POST", f"/boxes/{last_box}/move", {})
 
+    # Sending back the largest box changes nothing that it lists.
+    version = call(archivist, "GET", "/boxes/10001/folders?limit=1")["version"]
+    call(archivist, "POST", "/boxes/10001/claim")
+    handed_in = call(archivist, "POST", "/boxes/10001/submit")
+    sent_back = call(archivist, "POST", "/boxes/10001/send-back")
+    assert sent_back == {**handed_in, "status": "claimed", "claimant": handed_in["handed_in_by"]}
+    assert call(archivist, "GET", "/boxes/10001/folders?limit=1")["version"] == version
+
     # The worst case for suffixes is when nearly every folder has to fit below number 1.
     call(archivist, "POST", "/boxes/10999/move", {"before": 10001})
     publish(archivist, 10999)
