@@ -52,6 +52,14 @@ pub fn Rows.change_as(edit self, user: User, change: pure fn(edit Shelf) fails e
     }
   }
 
+  // Only the archivist gives a box to someone else, and only to the person who handed it in.
+  claim every id, later in @boxes {
+    if later.holder() is some(claimant) and claimant != user.id {
+      (old @boxes).get(id) is some(row)
+        and (row.holder() == claimant or (user.is_archivist and row.handed_in_by == claimant))
+    }
+  }
+
   // A volunteer takes no folder out of a box that isn't theirs, and puts none into one.
   claim every id: Int, box_id: Int {
     if not user.is_archivist and (old @boxes).get(box_id)?.holder() != user.id {

@@ -71,6 +71,13 @@ proof fn claims_stay(rows: Rows, boxes: [Box], later_rows: Rows, later_boxes: [B
       later == claimant or (later is none and (user.is_archivist or user.id == claimant))
     }
   }
+
+  claim every id, later in later_rows.boxes {
+    if later.holder() is some(claimant) and claimant != user.id {
+      rows.boxes.get(id) is some(row)
+        and (row.holder() == claimant or (user.is_archivist and row.handed_in_by == claimant))
+    }
+  }
 }
 
 proof fn others_folders_stay(
