@@ -172,6 +172,18 @@ test "where several refusals apply, the first is given" {
   })
 }
 
+test "a retried request doesn't send a box back again once it has been corrected" {
+  with_server(() => {
+    (archivist, ann, _) = set_up()
+    ann_id = list_box(ann, 1)
+    retrying = archivist.with_header("idempotency-key", "mistake")
+    first = send_back(retrying, 1)
+    expect ann.post("/boxes/1/submit", "").status() == 200
+    expect send_back(retrying, 1).body == first.body
+    expect shown(archivist.get("/boxes/1")) == "in_review null {ann_id}"
+  })
+}
+
 // With a seed, the gate tries about 200 orders. Without one it stops after a few.
 test "when a box is sent back as someone else claims it, exactly one of them gets it" (
   _order: sim.Seed,
