@@ -56,14 +56,8 @@ proof fn earlier_box_still_runs_on(before: [Box], after: [Box], published: Int, 
   claim runs_on_at(after, at)
 
   publishing_moves_no_number(before, after, published, at)
-  publishing_moves_no_number(before, after, published, at + 1)
   publishing_leaves_earlier_boxes(before, after, published, at + 1)
   prove runs_on_at(before, at)
-  prove every folder in before[at].folders {
-    if is_whole_free(folder.number.whole, before, at + 1) {
-      is_whole_free(folder.number.whole, after, at + 1)
-    }
-  }
 }
 
 proof fn publishing_takes_no_room(before: [Box], after: [Box], published: Int) {
@@ -121,7 +115,6 @@ proof fn closing_up_runs_on(before: [Box], frozen: [Box], after: [Box], publishe
       }
     } else if at > published {
       rest_has_same_whole_before(after, published, at)
-      rest_has_same_whole_before(after, published, at + 1)
       rest_has_same_folders_ahead(after, published, at + 1)
     }
   }

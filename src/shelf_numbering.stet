@@ -196,8 +196,6 @@ fn renumber(edit boxes: [Box]) {
 
   prove every from in 0..=boxes.size {
     folders_ahead(boxes, from) == folders_ahead(old boxes, from)
-  } by {
-    renumbering_asks_the_same(old boxes, boxes, from)
   }
 }
 

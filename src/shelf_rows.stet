@@ -242,10 +242,6 @@ fn box_rows(boxes: [Box]) -> Map<Int, BoxRow> {
       rows.get(boxes[at].id) is some(row) and row.position == at and is_row_of(row, boxes[at])
     }
 
-    invariant every id: Int {
-      if rows.has(id) { boxes.any(saved => saved.id == id) }
-    }
-
     rows[box.id] = BoxRow.of(box, position)
   }
 

@@ -39,7 +39,7 @@ proof fn same_folders(rows: Map<Int, FolderRow>, saved: [Box], loaded: [Box], at
 
   // The lists have the same members and both rise strictly, so they're the same list.
   prove every folder in before { after.has(folder) }
-  prove every folder in after { before.has(folder) }
+  prove every folder in after { before.has(folder) }  // Loading invents none.
   same_members_sorted(before, after, (a, b) => a.number < b.number)
 }
 
