@@ -119,6 +119,10 @@ To publish a box, read its folders and send their `version` as `reviewed`. If th
 since, the reply is 409 `box_changed` and nothing happens. A version stands for the whole box, so if
 two of its pages have different ones, read it again from the start.
 
+If you find a mistake in a box that was handed in, send it back, even if you've already released it.
+It's then an ordinary claim. The reply is 409 `not_handed_in` if `handed_in_by` is null, `not_active`
+if that person is disabled, and `not_available` if someone else has claimed the box since.
+
 To hand over, promote your successor, who then disables you. If two archivists disable each other at
 once, one of them gets 401, and both replies can take a second.
 
@@ -147,9 +151,14 @@ once, one of them gets 401, and both replies can take a second.
   only if it had spare numbers. Without `anyway`, it's refused if an earlier box in the stretch is
   unprocessed or claimed and has no spare number.
 - A box or a folder goes just where it was sent. The others stay where they were, in order.
-- A claim is made only on an unprocessed box, and only for the person who asks. Not even the
-  archivist can pass one on. It ends only when that box is released, handed in, published or
-  deleted, and a volunteer can't end someone else's.
+- Apart from sending back, a claim is made only on an unprocessed box, and only for the person who
+  asks. Not even the archivist can pass one on. It ends only when that box is released, handed in,
+  published or deleted, and a volunteer can't end someone else's.
+- A new box's `handed_in_by` is null. Handing in a claimed box sets it to the claimant, and nothing
+  else changes it.
+- Only the archivist sends a box back. It goes to the person in `handed_in_by`, and only if nobody
+  else has claimed it and they aren't among the disabled people who are passed in. No other box
+  changes, and nor do its own folders, numbers or count.
 - A volunteer can't publish a box. Nor can they add, delete or reorder the folders of a box that
   they haven't claimed, or pass the check for changing their descriptions.
 - Publishing changes nothing unless the version that was reviewed is the current one, as those two
@@ -164,7 +173,8 @@ once, one of them gets 401, and both replies can take a second.
   saved load as the same boxes, in whatever order they come back.
 - No change deletes, moves or renumbers a published folder, or hands a claimed box straight to
   another claimant. None lets a volunteer end another's claim, or put a folder into or take one out
-  of a box that isn't theirs.
+  of a box that isn't theirs. None gives a box to anyone but the caller, unless that's the archivist
+  and it goes to the person in its `handed_in_by`.
 
 **Proved of every route** (src/main.stet):
 
@@ -189,6 +199,8 @@ libraries on trust. So these are only tested:
   of count included.
 - A box's `folder_count`, `first_number` and `last_number`, which code a refusal has, and which box
   the warning names.
+- Finding who's disabled when a box is sent back, and that sending back changes no version and
+  sends no mail.
 - That a box's pages have each of its folders once, whatever changes between them.
 - Loading a series' rows, saving just what the change left, and the lock that makes simultaneous
   changes take turns. The gate tries each race in about 200 orders, and generated mixes of three
