@@ -131,41 +131,42 @@ once, one of them gets 401, and both replies can take a second.
 **Proved of every change to a series,** as it's worked out in memory (src/shelf.stet):
 
 - A published box stays published under its label, and each of its folders stays in it with the
-  same number.
+  same number. Their descriptions aren't frozen.
 - Folder numbers strictly increase along the shelf, so none is repeated. No two of the series' boxes
   share an id, and nor do two of its folders.
 - A folder that's added or moved to a published box gets a suffixed number.
 - Numbers run on across the whole series. Each unpublished folder has the next whole number after
   the folder or the spare number before it, and takes a suffix only if a published number leaves no
-  room for that. Each unpublished box has the spare numbers that its count asks for, or else as many
-  as leave one whole number for each later folder in its stretch. So until a box is published, they
-  count 1, 2, 3, and skip only to make a box up to its count. A change keeps this true, but it isn't
-  checked of a series whose rows were numbered by hand.
-- While numbers run on like that, no unpublished folder has a suffix if a box in its stretch has a
-  spare number, or if the stretch has room for all its counts and folders.
+  room for that. So until a box is published, they count 1, 2, 3, and skip only spare numbers.
+- An unpublished box has the spare numbers that its count asks for. If they don't all fit, it has
+  those that are left once each later folder in its stretch has a whole number.
+- No unpublished folder has a suffix if a box in its stretch has a spare number, or if the stretch
+  has room for all its counts and folders.
 - Starting from an empty series, if no box is moved and no unpublished one ever has more folders
   than its count, no unpublished folder gets a suffix, in whatever order they're filled and published.
 - Only the archivist changes a count, by setting it, or by publishing or deleting its box. A count
   is raised, or a box is added with one, only if that leaves no box in the stretch short.
-- Publishing leaves the box's own numbers as they were, and every earlier box. It changes later ones
-  only if it had spare numbers. Without `anyway`, it's refused if an earlier box in the stretch is
-  unprocessed or claimed and has no spare number.
+- Publishing changes no number in that box or an earlier one. It renumbers later boxes only if it
+  had spare numbers. Without `anyway`, it's refused if an earlier box in the stretch is unprocessed
+  or claimed and has no spare number.
 - A box or a folder goes just where it was sent. The others stay where they were, in order.
 - Apart from sending back, a claim is made only on an unprocessed box, and only for the person who
-  asks. Not even the archivist can pass one on. It ends only when that box is released, handed in,
-  published or deleted, and a volunteer can't end someone else's.
+  asks. It ends only when that box is released, handed in, published or deleted. A volunteer can't
+  end someone else's, and not even the archivist can pass one straight to another person.
 - A new box's `handed_in_by` is null. Handing in a claimed box sets it to the claimant, and nothing
   else changes it.
 - Only the archivist sends a box back. It goes to the person in `handed_in_by`, and only if nobody
-  else has claimed it and they aren't among the disabled people who are passed in. No other box
-  changes, and nor do its own folders, numbers or count.
+  else has claimed it and that person wasn't found to be disabled. No other box changes, and nor do
+  its own folders, numbers or count.
 - A volunteer can't publish a box. Nor can they add, delete or reorder the folders of a box that
-  they haven't claimed, or pass the check for changing their descriptions.
-- Publishing changes nothing unless the version that was reviewed is the current one, as those two
-  are passed in.
+  they haven't claimed, or get permission to change their descriptions.
+- Publishing changes nothing unless the reviewed version matches the one that was found for the box.
 - A change is accepted whenever the routes' table and NOTES.md allow it, and any new id is
-  unused. One that's refused changes nothing. (For a raised count or a new box's, that leaves out a
-  series that has an empty published box, which could only be made by hand.)
+  unused. One that's refused changes nothing.
+
+Some of this assumes that nobody has edited the tables by hand. Numbers that were typed in there
+needn't follow the rules for running on, suffixes and spare numbers. And if a published box was left
+empty that way, it isn't proved that a count which fits is accepted.
 
 **Proved of the rows** that are loaded and saved (src/shelf_rows.stet):
 
@@ -191,9 +192,10 @@ once, one of them gets 401, and both replies can take a second.
 fails that request and rolls it back. They don't see what a SQL statement does, and they take the
 libraries on trust. So these are only tested:
 
-- That a route passes on the ids that it was sent, finds the right series, and stores the
-  description as it was typed, and that lists and the spreadsheet show what's stored. Generated
-  sequences of requests are compared with a plain model of the spec.
+- That a route makes the change that it's named for and no other, in the right series, and with
+  just what it was sent: the ids, label, count, description, `reviewed` and `anyway`.
+- That lists and the spreadsheet show what's stored. For this and the routes, generated sequences
+  of requests are compared with a plain model of the spec.
 - That a version changes just when its box's list does, that a page has the version of its own
   folders, and that a change which arrives as the box is published isn't frozen with it, a change
   of count included.
