@@ -1,5 +1,47 @@
 # Reviews
 
+## 2027-01-07, a second review, where the first didn't look
+
+**No bug was found.**
+
+### What was tried
+
+All of it was on the built server, with Postgres. The mail relay was a stand-in that spoke SMTP.
+
+- Two copies on one database, started together on an empty one. Six callers then made 18,000 random
+  tries at a change, retrying under an `Idempotency-Key`, while a copy was killed 36 times and
+  connections to the database were cut 2,257 times. No folder was lost or doubled, the numbers stayed
+  in order, and each of 33 published boxes kept the list that was reviewed.
+- Mail over STARTTLS with a login, from both copies, to a relay that refused, deferred, stalled or hung
+  up, and with the server killed during a mail. Ten requests at once for a reset code sent one mail.
+- Upgrading the databases of two earlier builds, a dump and restore, and missing or wrong settings.
+- Backward and odd dates, malformed bodies, disabling oneself by another spelling of one's id, 1,100
+  people, 250 series, and suffixes with hyphens in the spreadsheet.
+- A series of 9,900 folders typed in through the routes. Renumbering it took 1.4 s, or 3.2 s with the
+  database 20 ms away. One like it took 1.6 s among 300,000 other folders. Six 80 MB spreadsheets at
+  once took 2.7 s and 380 MB. A change that waited 30 s for its turn got 503 and changed nothing.
+
+### For the owner to decide
+
+Each of these was seen. The first review's nine, below, are still open.
+
+1. **An older build still runs on an upgraded database, and breaks the newer rules.** README.md says
+   that copies may share a database, and doesn't say that they have to be the same build. Ann handed
+   in a box, it was released, and Bob claimed it and handed it in through the previous build. Sending
+   it back then gave it to Ann. A build from before counts ignored a count of 10, and turned the next
+   box's folder 11 into 2. Stop every old copy when upgrading, or should one refuse to start?
+2. **The archivist isn't told when an invitation can't be mailed.** The relay refused one address as
+   unknown, and couldn't take `zoë@example.org`. Both got 201, and `GET /people` shows them like
+   anyone else who's invited. Only the server's log says that a mail was given up.
+3. **Labels that look the same can be in one series.** `1` was accepted again with a zero-width space
+   after it, and so were both Unicode spellings of `é`. A published box's label can't be corrected.
+   A folder's title can also be just a zero-width space, which looks blank.
+4. **A series that's loaded by SQL can be slow at first.** With 9,900 folders put into a nearly empty
+   database, the first renumbering got 503 after 30 s, the second took 16 s and the third 1.4 s. Run
+   `analyze` after such a load. It didn't happen when the folders were typed in.
+5. **A busy series holds up the others.** While 20 changes each renumbered 9,900 folders, adding a
+   folder to another series took 10 s, and signing in took 6 s. Three of the 20 got 503.
+
 ## 2027-01-07, after "Send a box back"
 
 **No bug was found.**
