@@ -1,5 +1,6 @@
 // Helpers for the tests that run the real server beside an empty database.
 import json
+import sql
 import server/db { Schema }
 import server/scenarios {
   Reply, TestClient, anonymous, as_user, becomes_true, checkpoint, last_as_reply,
@@ -8,14 +9,17 @@ import server/test_db
 import ./database
 import ./main
 
-pub fn with_server(scene: fn()) {
+pub fn with_server(scene: fn()) { with_server_on(database.Migrations.steps, [], scene) }
+
+// The server starts on a database that has run these migrations, and then these statements.
+pub fn with_server_on(migrations: [db.Step], inserts: [Sql], scene: fn()) {
   settings: [Str] = [
     "ARCHIVIST_EMAIL=archivist@example.org",
     "ARCHIVIST_PASSWORD=archivist's password",
     "SMTP={scenarios.mail_relay_address("smtp")}",
     "MAIL_FROM=log@example.org",
   ]
-  test_db.run(main.main, database.Migrations.steps, settings: settings, scene)
+  test_db.run(main.main, migrations, settings: settings, inserts: inserts, scene)
 }
 
 pub fn try_login(name: Str, password: Str) -> Reply {
