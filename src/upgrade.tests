@@ -67,3 +67,15 @@ test "a database from before counts is upgraded, and its build then can't start"
     expect not can_start<BeforeCounts>()
   })
 }
+
+type OneStepBehind {}
+OneStepBehind is Schema { steps = Migrations.steps[..Migrations.steps.size - 1] }
+
+// Every older build lacks the last migration, so this covers one that's added later too.
+test "whichever build wrote the database, one that lacks a migration can't start after this one" {
+  set_time_limit(5m)
+  with_server_on(Migrations.steps[..each(1..=Migrations.steps.size)], [unmarked], () => {
+    expect not can_start<OneStepBehind>()
+    expect can_start<Migrations>()
+  })
+}
