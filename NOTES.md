@@ -30,6 +30,8 @@
 14. Setting aside never changes a published number.
 15. Only an archivist can send a box back, and it goes to nobody but the person in `handed_in_by`.
 16. Sending back changes no folder, number, count or version, in that box or any other.
+17. A build that doesn't know about counts, or about who handed a box in, can't start on a database
+    that this build has opened.
 
 ## Other rules
 

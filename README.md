@@ -8,7 +8,11 @@ be several archivists, and "the archivist" means any of them.
 ## Running it
 
 Build it with `stet release`, which writes the program to out/. It needs Postgres 14 or later, and
-makes its own tables. Several copies may share a database.
+makes its own tables. Several copies of one build may share a database.
+
+**Stop every old copy before you upgrade.** One that's already running carries on, and breaks the
+rules that it doesn't know. The new build upgrades any older database as it starts. From then on, a
+build from before counts, or before `handed_in_by`, exits with an error and leaves the data alone.
 
 Changes to a series take turns. One that renumbers 10,000 folders takes about two seconds, and one
 that has waited 30 seconds for its turn gets a 503 and changes nothing. Each page of a box's folders
@@ -214,6 +218,8 @@ libraries on trust. So these are only tested:
   disabled. That race is also run on two real servers.
 - Sign-in, invitations and password recovery, and that only the archivist can find out whether an
   address has been invited. The time that a reply takes isn't compared.
+- That an older database is upgraded, and that an older build then can't start on it. The tests run
+  that build's migrations, and not its program.
 - Dates, and which of the suffixed numbers that fit a place is chosen.
 
 **Checked at run time.** Each time a series is loaded for a change, its numbers have to be in order,

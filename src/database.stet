@@ -10,7 +10,8 @@ import server/session_sql
 pub type Migrations {}
 
 // At startup the server runs any of these that it hasn't run before. To change a table, add a step
-// at the end, and never edit one that has run.
+// at the end, and never edit one that has run. End it with `block_rollback`, or a build that lacks
+// it would still start, and break the rules that came with it.
 pub Migrations is db.Schema {
   steps = [
     db.app_id("504f9f62ed3e5f17"),
@@ -101,10 +102,10 @@ pub Migrations is db.Schema {
           add check (0 <= spare and spare <= set_aside and set_aside <= 1000),
           add check (status <> 'published' or set_aside = 0)
         """,
-    ),
+    ).block_rollback(),
     db.step(
       "add_handed_in_by",
       "alter table box add column handed_in_by text references st_member",
-    ),
+    ).block_rollback(),
   ]
 }
