@@ -1,9 +1,11 @@
 // Labels that look alike and titles that look blank, through the whole server.
 import csv
 import json
+import random
 import sim
 import sql
 import tasks
+import unicode
 import server/db { Schema }
 import server/scenarios { Reply, TestClient }
 import ./database { Migrations }
@@ -110,5 +112,58 @@ test "a series that was stored with such labels and titles goes on working" {
     expect archivist.put("/folders/1", `{"title":"Deeds"}`).status() == 200
     expect add_box(archivist, 1, "2").status() == 201
     expect is_refused(add_box(archivist, 1, "1"), "label_taken")
+  })
+}
+
+// What a reader sees, in a letter of its own, and the ways to type it.
+const glyphs: List<(Text, List<Text>)> = [
+  ("", ["\u{200b}", "\u{ad}", "\u{feff}", "\u{2060}", "\u{202e}", "\u{3164}", "\u{e0041}"]),
+  (" ", [" ", "\u{a0}", "\t", "\n", "\u{2003}", "\u{3000}", " \u{200d} "]),
+  ("a", ["A"]),
+  ("b", ["a"]),
+  ("c", ["\u{410}"]),
+  ("d", ["e"]),
+  ("e", ["\u{e9}", "e\u{301}", "e\u{200b}\u{301}"]),
+  ("f", ["\u{1ec7}", "e\u{323}\u{302}", "e\u{302}\u{323}", "\u{1eb9}\u{302}"]),
+]
+
+// This knows how each text looks from the way it was built, and uses none of the program's code.
+test "a text is refused just when it looks blank, or is a label that looks like another" (
+  seed: u8,
+) {
+  set_time_limit(5m)
+  with_server(() => {
+    archivist = signed_in("archivist")
+    add_series(archivist, boxes: 1)
+    add_folders(archivist, 1, ["Deeds"])
+    var rng = random.new(u64(seed)), shelved = Set<Text>()
+    letters = [0, 1].map(_ => 2 + rng.below(glyphs.size - 2))
+    for _ in 0..12 {
+      var seen = "", typed = ""
+      for _ in 0..=rng.below(4) {
+        (look, spellings) = glyphs[[0, 1, letters[0], letters[1]][rng.below(4)]]
+        seen.add(look)
+        typed.add(spellings[rng.below(spellings.size)])
+      }
+
+      seen = seen.words().list().join(" ")
+      reply = add_box(archivist, 1, typed)
+      if seen == "" {
+        expect reply.status() == 400
+      } else if shelved.add(seen) {
+        expect reply.text_at("label") == unicode.trim(typed)
+      } else {
+        expect is_refused(reply, "label_taken")
+      }
+
+      titled = json.object().put("title", typed).finish()
+      for titling in [
+        archivist.post("/series", titled),
+        archivist.post("/boxes/1/folders", titled),
+        archivist.put("/folders/1", titled),
+      ] {
+        expect if seen == "" { titling.status() == 400 } else { titling.text_at("title") == typed }
+      }
+    }
   })
 }

@@ -9,6 +9,7 @@ part shelf_spare
 part shelf_spare_lemmas
 
 import error
+import ./appearance
 import ./numbers { Number }
 
 pub const max_boxes = 1_000
@@ -76,6 +77,8 @@ pub type Shelf { user: User, pub readonly boxes: List<Box> }
     @boxes.size == (old @boxes).size
       and every at, box in old @boxes { @boxes[at].id == box.id and @boxes[at].label == box.label }
   }
+  // A box is never given a label that looks like another's. Two that were stored so may stay.
+  claim every method { adds_no_look_alike(old @boxes, @boxes) }
   // Not even the archivist passes a claim on, or makes one for someone who didn't hand that box in.
   claim every method { passes_no_claim_on(old @boxes, @boxes, @user) }
   // No other change makes a claim for someone else.
@@ -115,6 +118,15 @@ pub type Shelf { user: User, pub readonly boxes: List<Box> }
 pub spec fn keeps_published(before: [Box], after: [Box]) -> Bool {
   every box in before {
     if box.stage is :published { after.any(later => is_still_citable(box, later)) }
+  }
+}
+
+spec fn adds_no_look_alike(before: [Box], after: [Box]) -> Bool {
+  every later in after {
+    before.any(box => box.id == later.id and box.label == later.label)
+      or every other in after {
+        other.id == later.id or appearance.key(other.label) != appearance.key(later.label)
+      }
   }
 }
 
