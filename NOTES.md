@@ -32,6 +32,10 @@
 16. Sending back changes no folder, number, count or version, in that box or any other.
 17. A build that doesn't know about counts, or about who handed a box in, can't start on a database
     that this build has opened.
+18. A box is never added with the same label as another in its series, by README.md's rule, even if
+    both arrive at the same moment.
+19. Whatever an earlier build stored can still be read, changed, published and downloaded, even
+    labels that now count as the same, and labels and titles that now count as blank.
 
 ## Other rules
 
@@ -81,8 +85,12 @@
   claimed until the archivist releases them.
 - Claiming one's own box again succeeds and changes nothing. So does publishing a published one,
   with any text as its version, though with none it gets 400.
-- A box's label is the archivist's to choose, is unique in its series, and doesn't follow its place
-  on the shelf.
+- A box's label is the archivist's to choose, and doesn't follow its place on the shelf. It's stored
+  without the white space at its ends, and otherwise as it was sent. A title is stored just as sent.
+- In a label, an accent is any combining mark, and several on one letter may come in any order that
+  Unicode takes as the same. Its other equivalents stay different, such as K and the Kelvin sign,
+  or a Korean syllable and its parts.
+- Correcting a folder whose stored title looks blank takes a title that doesn't.
 - Researchers don't sign in. They cite from the printed finding aid, and nothing can be read here
   without signing in.
 - An archivist may disable or enable anyone else, but gets 403 for themselves. Disabling ends that

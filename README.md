@@ -119,6 +119,13 @@ which is the id of whoever had claimed it when it was last handed in with a clai
 A box's editors are its claimant and the archivist. `dates` is `{from, to}`, and each end is like
 `"1914"`, `"1914-08"` or `"1914-08-04"`. NOTES.md has the limits and the finer rules.
 
+A label that's the same as another in its series gets 409 `label_taken`. Two labels are the same if
+they match once invisible characters (Unicode's *default ignorable* ones) are left out, white space
+is dropped at the ends and counted as one space elsewhere, and the two spellings of an accented
+letter are taken as one. Nothing else makes them the same. Case and accents count, and so do
+look-alike letters from different alphabets, so a series can have both a Latin and a Cyrillic `A 1`.
+A label or a title with nothing but white space and invisible characters gets 400.
+
 To publish a box, read its folders and send their `version` as `reviewed`. If the box has changed
 since, the reply is 409 `box_changed` and nothing happens. A version stands for the whole box, so if
 two of its pages have different ones, read it again from the start.
@@ -138,6 +145,8 @@ once, one of them gets 401, and both replies can take a second.
   same number. Their descriptions aren't frozen.
 - Folder numbers strictly increase along the shelf, so none is repeated. No two of the series' boxes
   share an id, and nor do two of its folders.
+- A box is never added with the same label as another in the series, and no label changes. The rule
+  for which labels are the same is only tested.
 - A folder that's added or moved to a published box gets a suffixed number.
 - Numbers run on across the whole series. Each unpublished folder has the next whole number after
   the folder or the spare number before it, and takes a suffix only if a published number leaves no
@@ -207,6 +216,8 @@ libraries on trust. So these are only tested:
   the warning names.
 - Finding who's disabled when a box is sent back, and that sending back changes no version and
   sends no mail.
+- Which labels are the same, and which labels and titles are blank. Every character is tried against
+  Unicode's lists of invisible ones and white space, and generated spellings are sent to the routes.
 - That a box's pages have each of its folders once, whatever changes between them.
 - Loading a series' rows, saving just what the change left, and the lock that makes simultaneous
   changes take turns. The gate tries each race in about 200 orders, and generated mixes of three

@@ -9,6 +9,7 @@ import server/row_ids { Id }
 import server/verbs { Verbs }
 import ./access { BoxRows }
 import ./accounts { user_of }
+import ./appearance
 import ./series
 import ./shelf { Count }
 import ./shelf_rows { Status }
@@ -72,7 +73,7 @@ pub fn check_exists(edit tx: Tx, id: Int) {
 
 fn view(edit tx: Tx, id: Int) -> BoxView { error.found(views(edit tx, "box.id = {id}").first()) }
 
-type Label = Text where it.char_count() <= 40, not unicode.trim(it).is_empty(), "can't be blank"
+type Label = Text where it.char_count() <= 40, not appearance.is_blank(it), "can't be blank"
 data NewBox is Json { label: Label, before: Int?, set_aside: Count = 0 }
 
 fn add_box(caller: MaybeStaff<Text>, edit tx: Tx, id: Int, new: NewBox) -> Created<BoxView> {

@@ -103,9 +103,7 @@ pub Migrations is db.Schema {
           add check (status <> 'published' or set_aside = 0)
         """,
     ).block_rollback(),
-    db.step(
-      "add_handed_in_by",
-      "alter table box add column handed_in_by text references st_member",
-    ).block_rollback(),
+    db.step("add_handed_in_by", "alter table box add column handed_in_by text references st_member")
+      .block_rollback(),
   ]
 }

@@ -1,9 +1,9 @@
 // What a volunteer types about a folder.
 import json { Json }
 import time { Date }
-import unicode
+import ./appearance
 
-pub type Title = Text where it.size <= 1_000, not unicode.trim(it).is_empty(), "can't be blank"
+pub type Title = Text where it.size <= 1_000, not appearance.is_blank(it), "can't be blank"
 pub type Notes = Text where it.size <= 4_000
 
 // Old papers are often dated only to the year or the month.

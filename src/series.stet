@@ -2,7 +2,6 @@
 import error
 import json { Json }
 import sql { Row }
-import unicode
 import server/db { Page, Tx }
 import server/http { Created, SignedIn, Staff }
 import server/owned
@@ -10,6 +9,7 @@ import server/row
 import server/row_ids { Id }
 import server/verbs { Verbs }
 import ./access { SeriesRows }
+import ./appearance
 
 pub fn add_routes(edit router: http.Router<Text>) {
   router.read("GET /series", list_series)
@@ -24,7 +24,7 @@ fn list_series(_: SignedIn<Text>, paging: owned.Wanted<100>) -> Page<Series> {
   db.page<Series>(access.series(), "id", paging.page())
 }
 
-type Title = Text where it.char_count() <= 500, not unicode.trim(it).is_empty(), "can't be blank"
+type Title = Text where it.char_count() <= 500, not appearance.is_blank(it), "can't be blank"
 data NewSeries is Json { title: Title }
 
 fn add_series(archivist: Staff<Text>, edit tx: Tx, new: NewSeries) -> Created<Series> {

@@ -123,10 +123,9 @@ pub spec fn keeps_published(before: [Box], after: [Box]) -> Bool {
 
 spec fn adds_no_look_alike(before: [Box], after: [Box]) -> Bool {
   every later in after {
-    before.any(box => box.id == later.id and box.label == later.label)
-      or every other in after {
-        other.id == later.id or appearance.key(other.label) != appearance.key(later.label)
-      }
+    before.any(box => box.id == later.id and box.label == later.label) or every other in after {
+      other.id == later.id or appearance.key(other.label) != appearance.key(later.label)
+    }
   }
 }
 
@@ -197,7 +196,10 @@ pub fn Shelf.add_box(edit self, id: Int, label: Str, before: Int?, set_aside: Co
   spec is_allowed = (old @user).is_archivist
     and (old @boxes).size < 1_000
     and is_place_among(box_ids(old @boxes), before)
-    and every box in old @boxes { box.id != id and box.label != label }
+    and every box in old @boxes {
+      box.id != id and appearance.key(box.label) != appearance.key(label)
+    }
+
   claim if succeeds { is_allowed }
   claim if set_aside == 0 { succeeds == is_allowed }
   claim if set_aside > 0 and has_no_empty_published(old @boxes) {
@@ -215,7 +217,8 @@ pub fn Shelf.add_box(edit self, id: Int, label: Str, before: Int?, set_aside: Co
 
   @user.check_is_archivist()
   at = place_for_box(@boxes, before)
-  if @boxes.any(box => box.label == label) {
+  key = appearance.key(label)
+  if @boxes.any(box => appearance.key(box.label) == key) {
     fail error.conflict("This series already has a box with that label.", code: "label_taken")
   }
 

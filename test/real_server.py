@@ -154,6 +154,18 @@ def check_set_aside_races(archivist):
         assert (statuses, spare) in [([200, 409], [6, 0, 0]), ([409, 200], [0, 6, 0])], (statuses, spare)
 
 
+def check_label_races(archivist):
+    series = call(archivist, "POST", "/series", {"title": "Parish papers"})["id"]
+
+    def add_box(n, label):
+        return send(archivist, "POST", f"/series/{series}/boxes", {"label": label}, copy=n)[0]
+
+    for label in counting(1, 10):
+        with ThreadPoolExecutor(2) as pool:
+            assert sorted(pool.map(add_box, range(2), [label, label + "\u200b"])) == [201, 409]
+    assert len(call(archivist, "GET", f"/series/{series}/boxes")["items"]) == 10
+
+
 def check_handover(archivist):
     # Each of three archivists disables the next, all at once, and then two do so to each other.
     emails = [f"successor{n}@example.org" for n in range(3)]
@@ -179,11 +191,12 @@ def check_handover(archivist):
 
 def check_largest(archivist):
     # It's one box and one folder short of full. The text is as long as it may be, and is all
-    # quotes, which a spreadsheet has to double.
+    # quotes, which a spreadsheet has to double. Each label is full of accents, to be slow to compare.
     series = call(archivist, "POST", "/series", {"title": "Everything"})["id"]
     seed = f"""
         insert into box (id, series_id, position, label, status)
-        select 10000 + n, {series}, n - 1, n, 'unprocessed' from generate_series(1, 999) n;
+        select 10000 + n, {series}, n - 1, rpad(n::text, 40, chr(8119)), 'unprocessed'
+        from generate_series(1, 999) n;
         insert into folder (id, series_id, box_id, whole, suffix)
         select 10000 + n, {series}, 10000 + greatest(1, n - 9000), n, '' from generate_series(1, 9999) n;
         insert into description
@@ -250,6 +263,7 @@ try:
     archivist = log_in(SETTINGS["ARCHIVIST_EMAIL"], SETTINGS["ARCHIVIST_PASSWORD"])
     check_races(archivist)
     check_set_aside_races(archivist)
+    check_label_races(archivist)
     check_handover(archivist)
     check_largest(archivist)
 except BaseException:
