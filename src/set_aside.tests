@@ -197,6 +197,23 @@ test "the warning names the first box that has no spare number, and comes after 
   })
 }
 
+test "the warning gives a label just as its box shows it" {
+  label = each(`12" discs`, `a\b`, `Müller "A" 日本`)
+  with_server(() => {
+    archivist = signed_in("archivist")
+    add_series(archivist, boxes: 1)
+    fill(archivist, 1, 1)
+    in_front = json.object().put("label", label).put("before", 1).finish()
+    expect archivist.post("/series/1/boxes", in_front).text_at("label") == label
+    before = archivist.get("/series/1/boxes").body
+
+    warning = publish(archivist, 1)
+    expect warns_of(warning, label) and not warning.body.contains(`\x`)
+    expect archivist.get("/series/1/boxes").body == before
+    expect publish(archivist, 1, anyway: true).status() == 200
+  })
+}
+
 test "a count moves with its box, and goes when the box is deleted" {
   with_server(() => {
     archivist = set_up([10])
