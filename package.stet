@@ -9,3 +9,4 @@ limits src/main.stet
   only src/shelving may use db.unchecked  // to load and save a whole series
   only src/shelving may use src/shelf_rows.Rows.change_as
   only src/shelf_rows may use src/shelf.Shelf.new  // so that each Shelf is one that was stored
+  nobody may use error.any_text  // it escapes text for a log, which garbles it in a reply
