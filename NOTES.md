@@ -44,7 +44,7 @@
   suffixes, even 0a and 0b when folder 1 is already published. There's no undo.
 - Publishing gets 409 `earlier_unfinished` if an earlier box in the same stretch is unprocessed or
   claimed and has no spare number, even if it has just filled its count. The message has the first
-  such box's label, in quotes unless it's one plain word, and with any `"` or `\` in it escaped.
+  such box's label just as the box shows it, with no quotes or escapes, and the server's log doesn't.
   That check comes last, and it's the only one that `anyway` skips.
 - A box's count starts at 0. It stays through claiming, releasing, handing in, sending back and
   moving, and goes when the box is published or deleted. The unpublished boxes after it then close up.

@@ -213,7 +213,7 @@ libraries on trust. So these are only tested:
   folders, and that a change which arrives as the box is published isn't frozen with it, a change
   of count included.
 - A box's `folder_count`, `first_number` and `last_number`, which code a refusal has, and which box
-  the warning names.
+  the warning names. That the warning gives its label as the box shows it, and keeps it out of the log.
 - Finding who's disabled when a box is sent back, and that sending back changes no version and
   sends no mail.
 - Which labels are the same, and which labels and titles are blank. Every character is tried against

@@ -26,7 +26,7 @@ pub fn add_routes(edit router: http.Router<Text>) {
   router.change("POST /boxes/:id/release", release_box)
   router.change("POST /boxes/:id/submit", submit_box)
   router.change_after("POST /boxes/:id/send-back", find_disabled, send_back_box)
-  router.change("POST /boxes/:id/publish", publish_box)
+  router.with_errors(name_box, group => group.change("POST /boxes/:id/publish", publish_box))
 }
 
 data BoxView is Row {
@@ -163,4 +163,11 @@ fn publish_box(
   review = body.read()
   shelving.publish_box(edit tx, id, user, review.reviewed, review.anyway)
   view(edit tx, id)
+}
+
+// Answers a refusal that names a box, with its label just as it's stored. Any other is passed on.
+fn name_box(_: http.Request, refusal: error.Error) -> http.Response {
+  some((sentence, [("label", label)])) = refusal.sentence() else fail refusal
+  message = sentence.replace(`{label}`, label)
+  http.json(refusal.status, json.object().put("error", message).put("code", refusal.code).finish())
 }

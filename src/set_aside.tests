@@ -193,7 +193,7 @@ test "the warning names the first box that has no spare number, and comes after 
     expect archivist.post("/series/1/boxes", `{"label":"Café 7/b","before":2}`).status() == 201
     expect is_refused(publish(archivist, 3), "empty")
     fill(archivist, 3, 1)
-    expect warns_of(publish(archivist, 3), `"Café 7/b"`)
+    expect warns_of(publish(archivist, 3), "Café 7/b")
   })
 }
 

@@ -161,13 +161,11 @@ fn check_earlier_can_grow(boxes: [Box], at: Size) {
 
   for box in boxes[stretch_start(boxes, at)..at] {
     if box.stage is :unprocessed | :claimed(_) and box.spare == 0 {
-      // Everyone who has signed in may read a label, and the line quotes one that isn't a plain
-      // word.
-      fail error.conflict(
-        error.any_text(
-          "Box {box.label} is unfinished and has no spare number. Set some aside for it, or publish anyway."
-        ),
-        code: "earlier_unfinished",
+      // A reason may be logged, so the label goes in a sentence that's only for the caller.
+      fail error.with_sentence(
+        error.conflict("An earlier box is unfinished.", code: "earlier_unfinished"),
+        `Box {label} is unfinished and has no spare number. Set some aside for it, or publish anyway.`,
+        [("label", copy box.label)],
       )
     }
   }
