@@ -2,9 +2,9 @@
 
 ## Open questions
 
-- Should sending a box back take it from someone else who has claimed it since it was released? The
-  ticket's refusals leave that case out, but it would break rule 5. So it gets 409 `not_available`,
-  and the archivist can release the box first and then send it back.
+- Should the last build from before the rule for look-alike labels be kept from starting too? It
+  knows about counts and who handed a box in, and the ticket didn't name it, so it still starts. But
+  it accepts such labels, and titles that look blank. A migration with `block_rollback` would stop it.
 
 ## Rules that must always hold
 
@@ -14,7 +14,7 @@
 3. Along a series' shelf the folder numbers only go up, and none is repeated.
 4. Numbers run on from box to box. They skip only a box's spare numbers, and otherwise skip or take
    a suffix only where a published number forces it.
-5. Nobody can take a box that I've claimed.
+5. Nobody can take a box that I've claimed, not even by sending it back to someone else.
 6. Only I and the archivist can change the folders of a box that I've claimed, and only the
    archivist those of any other box.
 7. Only people whom the archivist invited get in, and only my own mailbox can reset my password.
@@ -109,6 +109,7 @@
   `published` or `provisional`.
 - The spreadsheet puts a `'` in front of text that a spreadsheet would run or take for a number,
   such as the title `=1+1` or the lone date `1914-08`. It never does so to a folder number, or to a
-  date in words, such as `March 1914`.
+  date in words, such as `March 1914`. The `'` can also go inside a cell: a note's second line
+  `- two` comes out as `'- two`.
 - A series holds up to 1,000 boxes and 10,000 folders. A series' title has up to 500 characters and
   a box's label 40. A folder's title has up to 1,000 bytes and its notes 4,000.

@@ -134,6 +134,9 @@ If you find a mistake in a box that was handed in, send it back, even if you've 
 It's then an ordinary claim. The reply is 409 `not_handed_in` if `handed_in_by` is null, `not_active`
 if that person is disabled, and `not_available` if someone else has claimed the box since.
 
+A 201 for an invitation doesn't mean that its mail was delivered. The mail is sent afterward, and if
+the relay refuses it, only the server's log says so.
+
 To hand over, promote your successor, who then disables you. If two archivists disable each other at
 once, one of them gets 401, and both replies can take a second.
 

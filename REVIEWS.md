@@ -1,5 +1,8 @@
 # Reviews
 
+The owner has settled all the choices below. The second review's first and third were fixed, and the
+rest stay as built. README.md and NOTES.md say what holds today.
+
 ## 2027-01-07, a second review, where the first didn't look
 
 **No bug was found.**
