@@ -214,7 +214,12 @@ def check_largest(archivist):
     pages = pages_of(archivist, 10001)
     assert [len(page) for page in pages] == [500] * 18 + [2]
     assert sum(pages, []) == counting(1, 9002)
-    assert numbers(archivist, series) == counting(1, 10000)
+
+    # Every row has its box's label. The memory that a spreadsheet takes goes up and down with the
+    # length of its rows, so this tries labels of each width of character.
+    for code in [0x78, 0xE9, 0x1FB7, 0x1F4E6]:
+        psql(f"update box set label = rpad((id - 10000)::text, 40, chr({code})) where id > 10000")
+        assert numbers(archivist, series) == counting(1, 10000)
 
     # Every box is given the largest count, and spare numbers count toward no limit. Adding a box in
     # front with a count, and raising that, each renumber every folder.
