@@ -11,7 +11,11 @@ import ./folders { Listing }
 import ./shelf_rows { Status }
 
 pub fn add_routes(edit router: http.Router<Text>) {
-  router.read("GET /series/:id/folders.csv", download)
+  // The largest spreadsheet is about 105 MB. Its buffer can grow to twice that, and is then copied
+  // into the reply, which is more than the usual limit of 256 MiB.
+  router.with(http.Options { memory: 384 << 20 }, group => {
+    group.read("GET /series/:id/folders.csv", download)
+  })
 }
 
 data Line is Row { label: Text, status: Status, folder: Listing }
