@@ -1,11 +1,5 @@
 # Notes
 
-## Open questions
-
-- Should the last build from before the rule for look-alike labels be kept from starting too? It
-  knows about counts and who handed a box in, and the ticket didn't name it, so it still starts. But
-  it accepts such labels, and titles that look blank. A migration with `block_rollback` would stop it.
-
 ## Rules that must always hold
 
 1. A number that a researcher has cited always leads to the same folder in the same box, whatever

@@ -13,6 +13,8 @@ makes its own tables. Several copies of one build may share a database.
 **Stop every old copy before you upgrade.** One that's already running carries on, and breaks the
 rules that it doesn't know. The new build upgrades any older database as it starts. From then on, a
 build from before counts, or before `handed_in_by`, exits with an error and leaves the data alone.
+The last build from before the rule for look-alike labels can still start, and going back to it lets
+such labels in.
 
 Changes to a series take turns. One that renumbers 10,000 folders takes about two seconds, and one
 that has waited 30 seconds for its turn gets a 503 and changes nothing. Each page of a box's folders
