@@ -3,8 +3,8 @@ import tasks
 import server/scenarios { TestClient, anonymous, checkpoint, consistently, move_clock, start }
 import server/two_worlds
 import ./scene {
-  add_series, address_of, choose_password, mailed_code, publish_version, signed_in, try_login,
-  volunteer, with_server,
+  add_series, address_of, choose_password, is_refused, mailed_code, publish_version, signed_in,
+  try_login, volunteer, with_server,
 }
 
 with scenarios
@@ -313,6 +313,36 @@ test "a disabled archivist is shut out until they're enabled, though they're in 
     expect archivist.get("/people").status() == 401
     expect choose_password(code, "a new password").status() == 403
     expect signed_in("archivist").get("/people").status() == 200
+  })
+}
+
+test "a disabled volunteer's box stays claimed until the archivist releases it" {
+  with_server(() => {
+    archivist = signed_in("archivist")
+    (ann, bob) = (volunteer(archivist, "ann"), volunteer(archivist, "bob"))
+    add_series(archivist, boxes: 1)
+    expect ann.post("/boxes/1/claim", "").status() == 200
+    id = id_of(archivist, "ann")
+    expect archivist.post("/people/{id}/disable", "").status() == 204
+
+    box = archivist.get("/boxes/1")
+    expect box.text_at("status") == "claimed" and box.text_at("claimant") == id
+    expect is_refused(bob.post("/boxes/1/claim", ""), "not_available")
+    expect archivist.post("/boxes/1/release", "").status() == 200
+    expect bob.post("/boxes/1/claim", "").status() == 200
+  })
+}
+
+test "disabling an archivist doesn't undo their invitations or promotions" {
+  with_server(() => {
+    archivist = signed_in("archivist")
+    (bob, cy) = (promoted(archivist, "bob"), volunteer(archivist, "cy"))
+    expect bob.post("/people/{id_of(bob, "cy")}/promote", "").status() == 204
+    code = invitation(bob, "dee")
+    expect archivist.post("/people/{id_of(archivist, "bob")}/disable", "").status() == 204
+
+    expect choose_password(code, "dee's password").status() == 204
+    expect cy.get("/people").status() == 200
   })
 }
 

@@ -54,3 +54,15 @@ test "a number that begins like 1e5 is printed as it's cited" {
     expect lines_of(archivist.get("/series/1/folders.csv")).last() == "1|1e|E|undated||published"
   })
 }
+
+test "a lone date and a line that begins like a formula get a quote, but only in the spreadsheet" {
+  with_server(() => {
+    archivist = signed_in("archivist")
+    add_series(archivist, boxes: 1)
+    wills = `{"title":"Wills","dates":{"from":"1914-08","to":"1914-08"},"notes":"one\n- two"}`
+    expect archivist.post("/boxes/1/folders", wills).status() == 201
+    expect lines_of(archivist.get("/series/1/folders.csv"))[1..]
+      == ["1|1|Wills|'1914-08|one\n'- two|provisional"]
+    expect archivist.get("/boxes/1/folders").text_at("items.0.notes") == "one\n- two"
+  })
+}

@@ -55,6 +55,18 @@ test "nor does another spelling of an accent or a space, but case, accents and a
   })
 }
 
+test "a Korean syllable differs from its parts, and a label loses only the space at its ends" {
+  with_server(() => {
+    archivist = signed_in("archivist")
+    add_series(archivist, boxes: 0)
+    for label in ["\u{ac00}", "\u{1100}\u{1161}", " A  1\u{a0}"] {
+      expect add_box(archivist, 1, label).status() == 201
+    }
+
+    expect labels_in(archivist, 1) == ["\u{ac00}", "\u{1100}\u{1161}", "A  1"]
+  })
+}
+
 test "a label or a title that looks blank is refused as a blank one is" {
   with_server(() => {
     archivist = signed_in("archivist")

@@ -246,3 +246,31 @@ test "a stranger can neither read nor change anything" {
     }
   })
 }
+
+test "anyone can ask whether the server is up" {
+  with_server(() => {
+    health = anonymous().get("/healthz")
+    expect health.status() == 200 and health.body == "ok"
+  })
+}
+
+test "a series' title and a label are limited in characters, and a folder's text in bytes" {
+  with_server(() => {
+    archivist = signed_in("archivist")
+    letter = "\u{e9}"  // It takes two bytes.
+    for (path, field, longest, extra) in [
+      ("/series", "title", 500, letter),
+      ("/series/1/boxes", "label", 40, letter),
+      ("/boxes/1/folders", "title", 500, "x"),
+      ("/boxes/1/folders", "notes", 2_000, "x"),
+    ] {
+      statuses = [letter.repeat(longest), letter.repeat(longest) + extra].map(text => {
+        var body = json.object().put(field, text)
+        if field == "notes" { body = body.put("title", "Deeds") }
+        archivist.post(path, body.finish()).status()
+      })
+
+      expect statuses == [201, 400]
+    }
+  })
+}

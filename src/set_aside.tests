@@ -259,3 +259,18 @@ test "only the archivist sets aside, from 0 to 1,000 numbers, for an unpublished
     expect set_aside(archivist, 9, 5).status() == 404
   })
 }
+
+test "where several refusals of a count apply, the first is given" {
+  with_server(() => {
+    archivist = set_up([])
+    ann = volunteer(archivist, "ann")
+    fill(archivist, 1, 1)
+    expect publish(archivist, 1).status() == 200
+
+    expect set_aside(ann, 9, -1).status() == 404
+    forbidden = set_aside(ann, 1, -1)
+    expect forbidden.status() == 403 and forbidden.text_at("code") == "archivist_only"
+    expect set_aside(archivist, 1, -1).status() == 400
+    expect is_refused(set_aside(archivist, 1, 0), "published")
+  })
+}
