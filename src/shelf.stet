@@ -1,10 +1,12 @@
 // A series' boxes and folders in shelf order, and every change that can be made to them. Nothing
 // here knows about requests or tables.
-part shelf_counts
+part shelf_any_order
 part shelf_ids
-part shelf_lemmas
 part shelf_numbering
+part shelf_numbering_lemmas
 part shelf_places
+part shelf_places_lemmas
+part shelf_publishing_lemmas
 part shelf_spare
 part shelf_spare_lemmas
 

@@ -117,6 +117,16 @@ spec fn differs_only_in_numbers(before: Box, after: Box) -> Bool {
     and has_same_folders(before.folders, after.folders)
 }
 
+spec fn is_only_renumbered(before: [Box], after: [Box]) -> Bool {
+  after.size == before.size and every at, box in before { differs_only_in_numbers(box, after[at]) }
+}
+
+// What renumbering promises.
+spec fn is_renumbering(before: [Box], after: [Box]) -> Bool {
+  is_only_renumbered(before, after)
+    and every at, box in before { box.stage is not :published or after[at] == box }
+}
+
 // Until a box is published, the finding aid counts 1, 2, 3 with no suffix. Its only gaps make boxes
 // up to their counts.
 pub proof fn unpublished_series_counts_from_one(boxes: [Box], at: Int, place: Int) {

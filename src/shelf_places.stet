@@ -39,10 +39,6 @@ spec fn has_only_handed_in(before: [Box], after: [Box], id: Int) -> Bool {
   }
 }
 
-spec fn is_only_renumbered(before: [Box], after: [Box]) -> Bool {
-  after.size == before.size and every at, box in before { differs_only_in_numbers(box, after[at]) }
-}
-
 spec fn has_spare(boxes: [Box], id: Int) -> Bool {
   any box in boxes { box.id == id and box.spare > 0 }
 }

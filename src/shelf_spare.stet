@@ -1,4 +1,5 @@
-// Spare numbers, and the stretches that share them out. A stretch is a run of unpublished boxes.
+// Boxes' counts, the spare numbers that those ask for, and the stretches that share them out. A
+// stretch is a run of unpublished boxes.
 part of shelf
 
 // The box has all the spare numbers that its count asks for, or else as many as leave a whole

@@ -1,38 +1,9 @@
-// Steps in the proofs about spare numbers.
+// Steps in the proofs about spare numbers, and about whether a stretch has room for its counts.
 part of shelf
 
 // The rest of the stretch has a whole number for each of its folders.
 spec fn folders_fit_from(boxes: [Box], from: Int) -> Bool {
   is_whole_free(whole_before(boxes, from) + folders_ahead(boxes, from), boxes, from)
-}
-
-proof fn runs_on_within(after: Int, folders: [Folder], boxes: [Box], later: Int, place: Int) {
-  require runs_on_from(after, folders, boxes, later), 0 <= place < folders.size
-  claim after <= folders[place].number.whole <= after + place + 1
-  claim if is_whole_free(after + place + 1, boxes, later)
-      or is_whole_free(folders[place].number.whole + 1, boxes, later) {
-    folders[place].number.whole == after + place + 1
-      and every at in 0..=place { folders[at].number.suffix == "" }
-  }
-
-  if place > 0 { runs_on_within(after, folders, boxes, later, place - 1) }
-}
-
-// A box's folders take one whole number each, unless they reach a published number.
-proof fn runs_on_through(boxes: [Box], at: Int) {
-  require runs_on(boxes), 0 <= at < boxes.size, boxes[at].stage is not :published
-
-  spec start = whole_before(boxes, at)
-  spec end = whole_before(boxes, at + 1) - boxes[at].spare
-  claim start <= end
-  claim if is_whole_free(start + boxes[at].folders.size, boxes, at + 1)
-      or is_whole_free(end + 1, boxes, at + 1) {
-    end == start + boxes[at].folders.size and has_no_suffix(boxes[at])
-  }
-
-  if boxes[at].folders.size > 0 {
-    runs_on_within(start, boxes[at].folders, boxes, at + 1, boxes[at].folders.size - 1)
-  }
 }
 
 proof fn folders_fit_in_next(boxes: [Box], at: Int) {
@@ -157,21 +128,6 @@ proof fn short_just_without_room(boxes: [Box], at: Int) {
   }
 }
 
-// What renumbering promises.
-spec fn is_renumbering(before: [Box], after: [Box]) -> Bool {
-  is_only_renumbered(before, after)
-    and every at, box in before { box.stage is not :published or after[at] == box }
-}
-
-proof fn renumbering_asks_the_same(before: [Box], after: [Box], from: Int) {
-  require is_renumbering(before, after), 0 <= from <= before.size
-  claim folders_ahead(after, from) == folders_ahead(before, from)
-  claim asked_ahead(after, from) == asked_ahead(before, from)
-  decreases before.size - from
-
-  if from < before.size { renumbering_asks_the_same(before, after, from + 1) }
-}
-
 // The check on the renumbered boxes tells whether there was room, however they were numbered
 // before.
 proof fn room_is_checked(before: [Box], after: [Box], at: Int) {
@@ -192,68 +148,5 @@ proof fn room_is_checked(before: [Box], after: [Box], at: Int) {
   prove every other in 0..before.size {
     share_a_stretch(after, at, other) == share_a_stretch(before, at, other)
       and wanted_by(after[other]) == wanted_by(before[other])
-  }
-}
-
-spec fn is_publishing(before: [Box], after: [Box], published: Int) -> Bool {
-  0 <= published < before.size
-    and before[published].stage is not :published
-    and before[published].folders.size > 0
-    and after.size == before.size
-    and after[published].stage is :published
-    and after[published].folders == before[published].folders
-    and every at in 0..before.size { at == published or after[at] == before[at] }
-}
-
-proof fn publishing_moves_no_number(before: [Box], after: [Box], published: Int, at: Int) {
-  require is_publishing(before, after, published), 0 <= at <= before.size
-  require at <= published or before[published].spare == 0
-  claim whole_before(after, at) == whole_before(before, at)
-
-  if at > 0 { publishing_moves_no_number(before, after, published, at - 1) }
-}
-
-// The published box begins just after the earlier boxes' spare numbers, so they keep those and gain
-// none.
-proof fn publishing_leaves_earlier_boxes(before: [Box], after: [Box], published: Int, from: Int) {
-  require is_publishing(before, after, published),
-    is_in_order(before),
-    runs_on(before),
-    0 <= from <= published
-
-  spec start = whole_before(before, from)
-  claim every whole: Int {
-    if whole <= start and is_whole_free(whole, before, from) { is_whole_free(whole, after, from) }
-  }
-
-  claim if folders_fit_from(before, from) {
-    is_whole_free(start + folders_ahead(after, from), after, from)
-  }
-
-  claim if is_whole_free(start + folders_ahead(after, from) + 1, after, from) {
-    is_whole_free(start + folders_ahead(before, from) + 1, before, from)
-  }
-
-  decreases published - from
-
-  if from < published {
-    publishing_leaves_earlier_boxes(before, after, published, from + 1)
-  }
-
-  if before[from].stage is not :published {
-    runs_on_through(before, from)
-    prove runs_on_at(before, from)
-    if folders_fit_from(before, from) { folders_fit_in_next(before, from) }
-  }
-
-  if before[from].folders.size > 0 {
-    first = before[from].folders[0].number
-    prove every at in from..=published {
-      every folder in before[at].folders { first <= folder.number }
-    }
-
-    prove if from == published {
-      follows(start, first, is_whole_free(start + 1, before, from + 1))
-    }
   }
 }

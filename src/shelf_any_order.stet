@@ -1,4 +1,6 @@
-// Why boxes that keep within their counts can be filled and published in any order.
+// The proof of one rule: boxes that keep within their counts can be filled and published in any
+// order, and none gets a suffix. A new series is "as planned", the Shelf claims that changes keep
+// it so, and such a series has no unpublished suffix. Publishing's step is with its other lemmas.
 part of shelf
 
 // Every box has all that its count asks for, and needs no more. That's so of an empty series.
@@ -195,33 +197,4 @@ proof fn raising_count_keeps_to_plan(before: [Box], after: [Box], raised: Int) {
   rest = before.without(raised)
   removing_box_keeps_to_plan(before, rest, raised)
   adding_box_keeps_to_plan(rest, after, raised)
-}
-
-proof fn publishing_asks_no_more(before: [Box], after: [Box], published: Int, at: Int) {
-  require is_as_planned(before), is_publishing(before, after, published), 0 <= at <= before.size
-  claim asked_before(after, at) <= asked_before(before, at)
-
-  if at > 0 { publishing_asks_no_more(before, after, published, at - 1) }
-  has_what_was_asked(before, at)
-}
-
-proof fn publishing_keeps_to_plan(before: [Box], after: [Box], published: Int) {
-  require is_in_order(before), is_as_planned(before), is_publishing(before, after, published)
-  claim counts_fit(after) and has_no_empty_published(after)
-
-  prove every at in 0..=before.size { is_whole_free(asked_before(after, at), after, at) } by {
-    publishing_asks_no_more(before, after, published, at)
-    has_what_was_asked(before, at)
-    if at <= published {
-      publishing_leaves_earlier_boxes(before, after, published, at)
-    }
-  }
-}
-
-proof fn renumbering_keeps_counts_fitting(before: [Box], after: [Box]) {
-  require is_in_order(after),
-    is_renumbering(before, after),
-    counts_fit(before),
-    has_no_empty_published(before)
-  claim counts_fit(after) and has_no_empty_published(after)
 }
