@@ -205,7 +205,7 @@ pub fn Shelf.add_box(edit self, id: Int, label: Str, before: Int?, set_aside: Co
   claim if succeeds { is_allowed }
   claim if set_aside == 0 { succeeds == is_allowed }
   claim if set_aside > 0 and has_no_empty_published(old @boxes) {
-    succeeds == (is_allowed and has_room_for_counts(shelved, place))
+    succeeds == (is_allowed and none_would_be_short(shelved, place))
   }
 
   claim if succeeds { box_ids(@boxes) == put_in(box_ids(old @boxes), id, before) }
@@ -290,7 +290,7 @@ pub fn Shelf.set_aside(edit self, id: Int, count: Count) {
         succeeds
       } else if has_no_empty_published(old @boxes) {
         succeeds
-          == has_room_for_counts((old @boxes).with_item_at(at, Box { ..box, set_aside: count }), at)
+          == none_would_be_short((old @boxes).with_item_at(at, Box { ..box, set_aside: count }), at)
       }
     }
   }
@@ -525,7 +525,7 @@ pub fn Shelf.publish_box(edit self, id: Int, reviewed: Str, current: Str, anyway
     renumber(edit @boxes[at..])
     proof closing_up_keeps_order(old @boxes, frozen, @boxes, at)
     proof if runs_on(old @boxes) { closing_up_runs_on(old @boxes, frozen, @boxes, at) }
-    proof if is_as_planned(old @boxes) { renumbering_keeps_counts_fitting(frozen, @boxes) }
+    proof if is_as_planned(old @boxes) { renumbering_keeps_to_plan(frozen, @boxes) }
   } else {
     proof if runs_on(old @boxes) { publishing_takes_no_room(old @boxes, @boxes, at) }
   }

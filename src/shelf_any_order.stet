@@ -5,14 +5,18 @@ part of shelf
 
 // Every box has all that its count asks for, and needs no more. That's so of an empty series.
 spec fn is_as_planned(boxes: [Box]) -> Bool {
-  runs_on(boxes) and has_no_empty_published(boxes) and is_within_counts(boxes) and counts_fit(boxes)
+  runs_on(boxes)
+    and has_no_empty_published(boxes)
+    and is_within_counts(boxes)
+    and every_stretch_fits(boxes)
 }
 
 spec fn is_within_counts(boxes: [Box]) -> Bool {
   every box in boxes { box.stage is :published or box.folders.size <= box.set_aside }
 }
 
-spec fn counts_fit(boxes: [Box]) -> Bool {
+// If each box on the shelf had all that it asks for, none would reach a published number.
+spec fn every_stretch_fits(boxes: [Box]) -> Bool {
   every at in 0..=boxes.size { is_whole_free(asked_before(boxes, at), boxes, at) }
 }
 
@@ -20,7 +24,7 @@ spec fn counts_fit(boxes: [Box]) -> Bool {
 spec fn asked_before(boxes: [Box], at: Int) -> Int {
   if not (0 < at <= boxes.size) { return 0 }
   box = boxes[at - 1]
-  if box.stage is not :published { return asked_before(boxes, at - 1) + asked_by(box) }
+  if box.stage is not :published { return asked_before(boxes, at - 1) + numbers_asked(box) }
   if box.folders.last() is some(folder) { folder.number.whole } else { asked_before(boxes, at - 1) }
 }
 
@@ -32,26 +36,26 @@ pub proof fn planned_box_has_no_suffix(boxes: [Box], at: Int) {
   claim has_no_suffix(boxes[at])
 
   has_what_was_asked(boxes, at)
-  rest_of_stretch_fits(boxes, at)
+  stretch_fits_from_anywhere(boxes, at)
   counts_fit_in_next(boxes, at)
 }
 
-proof fn rest_of_stretch_fits(boxes: [Box], from: Int) {
-  require counts_fit(boxes), 0 <= from <= boxes.size
+proof fn stretch_fits_from_anywhere(boxes: [Box], from: Int) {
+  require every_stretch_fits(boxes), 0 <= from <= boxes.size
   claim is_whole_free(asked_before(boxes, from) + asked_ahead(boxes, from), boxes, from)
   decreases boxes.size - from
 
-  if from < boxes.size { rest_of_stretch_fits(boxes, from + 1) }
+  if from < boxes.size { stretch_fits_from_anywhere(boxes, from + 1) }
 }
 
 proof fn has_what_was_asked(boxes: [Box], at: Int) {
-  require runs_on(boxes), counts_fit(boxes), 0 <= at <= boxes.size
+  require runs_on(boxes), every_stretch_fits(boxes), 0 <= at <= boxes.size
   claim whole_before(boxes, at) == asked_before(boxes, at)
 
   if at > 0 {
     has_what_was_asked(boxes, at - 1)
     if boxes[at - 1].stage is not :published {
-      rest_of_stretch_fits(boxes, at - 1)
+      stretch_fits_from_anywhere(boxes, at - 1)
       folders_fit_in_next(boxes, at - 1)
     }
   }
@@ -60,7 +64,7 @@ proof fn has_what_was_asked(boxes: [Box], at: Int) {
 // The box leaves the others at least the whole numbers that it did.
 spec fn takes_no_more(before: Box, after: Box) -> Bool {
   if before.stage is not :published {
-    return after.stage is not :published and asked_by(after) <= asked_by(before)
+    return after.stage is not :published and numbers_asked(after) <= numbers_asked(before)
   }
 
   after.stage is :published and spans_no_more(before.folders, after.folders)
@@ -78,9 +82,9 @@ spec fn spans_no_more(before: [Folder], after: [Folder]) -> Bool {
 }
 
 proof fn asking_no_more_fits(before: [Box], after: [Box]) {
-  require counts_fit(before), after.size == before.size
+  require every_stretch_fits(before), after.size == before.size
   require every at, box in before { takes_no_more(box, after[at]) }
-  claim counts_fit(after)
+  claim every_stretch_fits(after)
 
   prove every at in 0..=before.size { asked_before(after, at) <= asked_before(before, at) }
 }
@@ -100,7 +104,7 @@ proof fn change_keeps_to_plan(before: [Box], after: [Box]) {
   }
 
   claim if is_as_planned(before) and is_within_counts(after) {
-    counts_fit(after) and has_no_empty_published(after)
+    every_stretch_fits(after) and has_no_empty_published(after)
   }
 
   if is_as_planned(before) and is_within_counts(after) { asking_no_more_fits(before, after) }
@@ -119,7 +123,7 @@ spec fn asks_the_same(a: Box, b: Box) -> Bool {
   if a.stage is :published {
     b == a
   } else {
-    b.stage is not :published and asked_by(b) == asked_by(a)
+    b.stage is not :published and numbers_asked(b) == numbers_asked(a)
   }
 }
 
@@ -129,7 +133,7 @@ proof fn extra_box_adds_to_its_stretch(fewer: [Box], more: [Box], place: Int, at
   claim if at >= place {
     asked_before(more, at + 1)
       == asked_before(fewer, at)
-        + if share_a_stretch(more, place, at) { asked_by(more[place]) } else { 0 }
+        + if share_a_stretch(more, place, at) { numbers_asked(more[place]) } else { 0 }
   }
 
   if at > 0 { extra_box_adds_to_its_stretch(fewer, more, place, at - 1) }
@@ -137,7 +141,7 @@ proof fn extra_box_adds_to_its_stretch(fewer: [Box], more: [Box], place: Int, at
 
 proof fn removing_box_keeps_to_plan(before: [Box], after: [Box], place: Int) {
   require has_extra_box(after, before, place), is_as_planned(before)
-  claim counts_fit(after) and has_no_empty_published(after)
+  claim every_stretch_fits(after) and has_no_empty_published(after)
 
   prove every at in 0..=after.size { is_whole_free(asked_before(after, at), after, at) } by {
     extra_box_adds_to_its_stretch(after, before, place, at)
@@ -156,7 +160,7 @@ proof fn stretch_fits_through(boxes: [Box], from: Int, at: Int) {
 // A count that was accepted fits, along with the rest of its stretch.
 proof fn checked_stretch_fits(boxes: [Box], checked: Int, at: Int) {
   require runs_on(boxes), has_no_empty_published(boxes), share_a_stretch(boxes, checked, at)
-  require wanted_by(boxes[checked]) > 0, not is_any_short(boxes, checked)
+  require unused_count(boxes[checked]) > 0, not is_any_short(boxes, checked)
   claim is_whole_free(asked_before(boxes, at + 1), boxes, at + 1)
 
   start = start_of(boxes, checked)
@@ -167,17 +171,17 @@ proof fn checked_stretch_fits(boxes: [Box], checked: Int, at: Int) {
 
 proof fn adding_box_keeps_to_plan(before: [Box], after: [Box], place: Int) {
   require has_extra_box(before, after, place),
-    counts_fit(before),
+    every_stretch_fits(before),
     has_no_empty_published(before),
     runs_on(after)
-  require asked_by(after[place]) == 0
-    or (wanted_by(after[place]) > 0 and not is_any_short(after, place))
-  claim counts_fit(after) and has_no_empty_published(after)
+  require numbers_asked(after[place]) == 0
+    or (unused_count(after[place]) > 0 and not is_any_short(after, place))
+  claim every_stretch_fits(after) and has_no_empty_published(after)
 
   prove every at in 0..=after.size { is_whole_free(asked_before(after, at), after, at) } by {
     earlier = if at <= place { at } else { at - 1 }
     extra_box_adds_to_its_stretch(before, after, place, earlier)
-    if at > place and asked_by(after[place]) > 0 and share_a_stretch(after, place, at - 1) {
+    if at > place and numbers_asked(after[place]) > 0 and share_a_stretch(after, place, at - 1) {
       checked_stretch_fits(after, place, at - 1)
     }
   }
@@ -191,8 +195,8 @@ proof fn raising_count_keeps_to_plan(before: [Box], after: [Box], raised: Int) {
     after.size == before.size
   require before[raised].stage is not :published and after[raised].stage is not :published
   require every at, box in before { at == raised or asks_the_same(box, after[at]) }
-  require wanted_by(after[raised]) > 0, not is_any_short(after, raised)
-  claim counts_fit(after) and has_no_empty_published(after)
+  require unused_count(after[raised]) > 0, not is_any_short(after, raised)
+  claim every_stretch_fits(after) and has_no_empty_published(after)
 
   rest = before.without(raised)
   removing_box_keeps_to_plan(before, rest, raised)

@@ -108,6 +108,7 @@ spec fn has_same_folders(a: [Folder], b: [Folder]) -> Bool {
   a.size == b.size and every at in 0..a.size { a[at].id == b[at].id }
 }
 
+// It's the same box, apart from its folders' numbers and its spare ones.
 spec fn differs_only_in_numbers(before: Box, after: Box) -> Bool {
   after.id == before.id
     and after.label == before.label
@@ -117,11 +118,12 @@ spec fn differs_only_in_numbers(before: Box, after: Box) -> Bool {
     and has_same_folders(before.folders, after.folders)
 }
 
+// Likewise for each box on the shelf.
 spec fn is_only_renumbered(before: [Box], after: [Box]) -> Bool {
   after.size == before.size and every at, box in before { differs_only_in_numbers(box, after[at]) }
 }
 
-// What renumbering promises.
+// What `renumber` promises, which is also that no published box changes at all.
 spec fn is_renumbering(before: [Box], after: [Box]) -> Bool {
   is_only_renumbered(before, after)
     and every at, box in before { box.stage is not :published or after[at] == box }

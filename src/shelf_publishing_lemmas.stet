@@ -183,7 +183,7 @@ proof fn publishing_asks_no_more(before: [Box], after: [Box], published: Int, at
 
 proof fn publishing_keeps_to_plan(before: [Box], after: [Box], published: Int) {
   require is_in_order(before), is_as_planned(before), is_publishing(before, after, published)
-  claim counts_fit(after) and has_no_empty_published(after)
+  claim every_stretch_fits(after) and has_no_empty_published(after)
 
   prove every at in 0..=before.size { is_whole_free(asked_before(after, at), after, at) } by {
     publishing_asks_no_more(before, after, published, at)
@@ -194,10 +194,10 @@ proof fn publishing_keeps_to_plan(before: [Box], after: [Box], published: Int) {
   }
 }
 
-proof fn renumbering_keeps_counts_fitting(before: [Box], after: [Box]) {
+proof fn renumbering_keeps_to_plan(before: [Box], after: [Box]) {
   require is_in_order(after),
     is_renumbering(before, after),
-    counts_fit(before),
+    every_stretch_fits(before),
     has_no_empty_published(before)
-  claim counts_fit(after) and has_no_empty_published(after)
+  claim every_stretch_fits(after) and has_no_empty_published(after)
 }

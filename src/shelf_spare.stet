@@ -6,14 +6,16 @@ part of shelf
 // number for each folder in the rest of its stretch. So earlier boxes are served first.
 spec fn has_spare_up_to(end: Int, box: Box, boxes: [Box], later: Int) -> Bool {
   needed = end + folders_ahead(boxes, later)
-  box.spare <= wanted_by(box)
+  box.spare <= unused_count(box)
     and (box.spare == 0 or is_whole_free(needed, boxes, later))
-    and (box.spare == wanted_by(box) or not is_whole_free(needed + 1, boxes, later))
+    and (box.spare == unused_count(box) or not is_whole_free(needed + 1, boxes, later))
 }
 
-spec fn asked_by(box: Box) -> Int { max(box.folders.size, box.set_aside) }
+// How many whole numbers the box takes when there's room, for its folders and its spare ones.
+spec fn numbers_asked(box: Box) -> Int { max(box.folders.size, box.set_aside) }
 
-spec fn wanted_by(box: Box) -> Int { max(box.set_aside - box.folders.size, 0) }
+// The part of its count that the box's folders haven't used. With fewer spare numbers, it's short.
+spec fn unused_count(box: Box) -> Int { max(box.set_aside - box.folders.size, 0) }
 
 // How many folders there are from this place on the shelf to the end of its stretch.
 spec fn folders_ahead(boxes: [Box], from: Int) -> Int {
@@ -30,9 +32,10 @@ spec fn share_a_stretch(boxes: [Box], a: Int, b: Int) -> Bool {
   }
 }
 
+// A box in this one's stretch is short, as they're numbered now.
 spec fn is_any_short(boxes: [Box], at: Int) -> Bool {
   any other, box in boxes {
-    share_a_stretch(boxes, at, other) and box.spare < wanted_by(box)
+    share_a_stretch(boxes, at, other) and box.spare < unused_count(box)
   }
 }
 
@@ -48,12 +51,15 @@ spec fn is_after_cramped(boxes: [Box], at: Int) -> Bool {
 
 // No box in this one's stretch wants a spare number, or there are whole numbers for all that they
 // ask for. This doesn't depend on how they're numbered now.
-spec fn has_room_for_counts(boxes: [Box], at: Int) -> Bool {
-  (every other, box in boxes { not share_a_stretch(boxes, at, other) or wanted_by(box) == 0 })
-    or fits_from(boxes, start_of(boxes, at))
+spec fn none_would_be_short(boxes: [Box], at: Int) -> Bool {
+  (every other, box in boxes {
+    not share_a_stretch(boxes, at, other) or unused_count(box) == 0
+  }) or rest_of_stretch_fits(boxes, start_of(boxes, at))
 }
 
-spec fn fits_from(boxes: [Box], from: Int) -> Bool {
+// Going on from the numbers in front of this place, there are whole numbers for all that the boxes
+// from here to the end of the stretch ask for.
+spec fn rest_of_stretch_fits(boxes: [Box], from: Int) -> Bool {
   is_whole_free(whole_before(boxes, from) + asked_ahead(boxes, from), boxes, from)
 }
 
@@ -62,9 +68,10 @@ spec fn asked_ahead(boxes: [Box], from: Int) -> Int {
   claim result >= folders_ahead(boxes, from)
 
   if not (0 <= from < boxes.size) or boxes[from].stage is :published { return 0 }
-  asked_by(boxes[from]) + asked_ahead(boxes, from + 1)
+  numbers_asked(boxes[from]) + asked_ahead(boxes, from + 1)
 }
 
+// The place of the first box in this one's stretch.
 spec fn start_of(boxes: [Box], at: Int) -> Int {
   if 0 < at <= boxes.size and boxes[at - 1].stage is not :published {
     start_of(boxes, at - 1)
@@ -97,8 +104,8 @@ pub proof fn spare_numbers_cause_no_suffix(boxes: [Box], spared: Int, other: Int
 // While a stretch has room for all that its boxes ask for, none is short or has a suffix.
 pub proof fn counts_that_fit_cause_no_suffix(boxes: [Box], at: Int) {
   require runs_on(boxes), 0 <= at < boxes.size, boxes[at].stage is not :published
-  require fits_from(boxes, start_of(boxes, at))
-  claim has_no_suffix(boxes[at]) and boxes[at].spare == wanted_by(boxes[at])
+  require rest_of_stretch_fits(boxes, start_of(boxes, at))
+  claim has_no_suffix(boxes[at]) and boxes[at].spare == unused_count(boxes[at])
 
   counts_fit_after(boxes, start_of(boxes, at), at)
 }
@@ -109,9 +116,9 @@ fn Box.wanted(self) -> Count { max(@set_aside - @folders.size, 0) }
 // Returns how many spare numbers the box gets after `last`, staying below `limit`.
 fn spare_after(boxes: [Box], at: Size, last: Number, limit: Number?) -> Count {
   proved require at < boxes.size and numbers.is_below(last, limit) and numbers.start() <= last
-  claim result <= wanted_by(boxes[at])
+  claim result <= unused_count(boxes[at])
   claim result == 0 or has_room(last.whole + result + folders_ahead(boxes, at + 1), limit)
-  claim result == wanted_by(boxes[at])
+  claim result == unused_count(boxes[at])
     or not has_room(last.whole + result + folders_ahead(boxes, at + 1) + 1, limit)
 
   wanted = boxes[at].wanted()

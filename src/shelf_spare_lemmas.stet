@@ -44,17 +44,20 @@ proof fn counts_fit_in_next(boxes: [Box], at: Int) {
   require runs_on(boxes),
     0 <= at < boxes.size,
     boxes[at].stage is not :published,
-    fits_from(boxes, at)
-  claim fits_from(boxes, at + 1)
+    rest_of_stretch_fits(boxes, at)
+  claim rest_of_stretch_fits(boxes, at + 1)
     and has_no_suffix(boxes[at])
-    and boxes[at].spare == wanted_by(boxes[at])
+    and boxes[at].spare == unused_count(boxes[at])
 
   runs_on_through(boxes, at)
 }
 
 proof fn counts_fit_after(boxes: [Box], from: Int, at: Int) {
-  require runs_on(boxes), from <= at, share_a_stretch(boxes, from, at), fits_from(boxes, from)
-  claim has_no_suffix(boxes[at]) and boxes[at].spare == wanted_by(boxes[at])
+  require runs_on(boxes),
+    from <= at,
+    share_a_stretch(boxes, from, at),
+    rest_of_stretch_fits(boxes, from)
+  claim has_no_suffix(boxes[at]) and boxes[at].spare == unused_count(boxes[at])
   decreases at - from
 
   counts_fit_in_next(boxes, from)
@@ -72,10 +75,10 @@ proof fn start_is_first(boxes: [Box], at: Int) {
 proof fn none_short_ahead(boxes: [Box], from: Int) {
   require runs_on(boxes), 0 <= from <= boxes.size, folders_fit_from(boxes, from)
   require every at in from..boxes.size {
-    not share_a_stretch(boxes, from, at) or boxes[at].spare >= wanted_by(boxes[at])
+    not share_a_stretch(boxes, from, at) or boxes[at].spare >= unused_count(boxes[at])
   }
 
-  claim fits_from(boxes, from)
+  claim rest_of_stretch_fits(boxes, from)
   decreases boxes.size - from
 
   if from < boxes.size and boxes[from].stage is not :published {
@@ -90,7 +93,7 @@ proof fn none_short_behind(boxes: [Box], from: Int, spared: Int) {
     share_a_stretch(boxes, from, spared),
     boxes[spared].spare > 0
   require not is_any_short(boxes, spared)
-  claim fits_from(boxes, from)
+  claim rest_of_stretch_fits(boxes, from)
   claim is_whole_free(whole_before(boxes, from + 1) - boxes[from].spare + 1, boxes, from + 1)
   decreases spared - from
 
@@ -104,14 +107,14 @@ proof fn none_short_behind(boxes: [Box], from: Int, spared: Int) {
 
 proof fn short_just_without_room(boxes: [Box], at: Int) {
   require runs_on(boxes), 0 <= at < boxes.size, boxes[at].stage is not :published
-  claim is_any_short(boxes, at) == not has_room_for_counts(boxes, at)
+  claim is_any_short(boxes, at) == not none_would_be_short(boxes, at)
 
   start = start_of(boxes, at)
   start_is_first(boxes, at)
 
   prove every other in 0..boxes.size {
-    if share_a_stretch(boxes, at, other) and fits_from(boxes, start) {
-      boxes[other].spare == wanted_by(boxes[other])
+    if share_a_stretch(boxes, at, other) and rest_of_stretch_fits(boxes, start) {
+      boxes[other].spare == unused_count(boxes[other])
     }
   } by {
     counts_fit_after(boxes, start, other)
@@ -119,9 +122,9 @@ proof fn short_just_without_room(boxes: [Box], at: Int) {
 
   prove every other in 0..boxes.size {
     if share_a_stretch(boxes, at, other)
-        and wanted_by(boxes[other]) > 0
+        and unused_count(boxes[other]) > 0
         and not is_any_short(boxes, at) {
-      fits_from(boxes, start)
+      rest_of_stretch_fits(boxes, start)
     }
   } by {
     none_short_behind(boxes, start, other)
@@ -136,7 +139,7 @@ proof fn room_is_checked(before: [Box], after: [Box], at: Int) {
     0 <= at < before.size,
     before[at].stage is not :published
   claim if has_no_empty_published(before) {
-    is_any_short(after, at) == not has_room_for_counts(before, at)
+    is_any_short(after, at) == not none_would_be_short(before, at)
   }
 
   short_just_without_room(after, at)
@@ -147,6 +150,6 @@ proof fn room_is_checked(before: [Box], after: [Box], at: Int) {
 
   prove every other in 0..before.size {
     share_a_stretch(after, at, other) == share_a_stretch(before, at, other)
-      and wanted_by(after[other]) == wanted_by(before[other])
+      and unused_count(after[other]) == unused_count(before[other])
   }
 }
