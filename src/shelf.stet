@@ -91,7 +91,6 @@ pub type Shelf { user: User, pub readonly boxes: List<Box> }
     claim_box,
     release_box,
     submit_box,
-    hand_over,
     send_back_box,
     publish_box,
     remove_box,
@@ -107,7 +106,7 @@ pub type Shelf { user: User, pub readonly boxes: List<Box> }
     }
   }
   // Only handing a box in changes who it was handed in by.
-  claim every method except [submit_box, hand_over] {
+  claim every method except [submit_box] {
     every box in old @boxes, later in @boxes {
       if later.id == box.id { later.handed_in_by == box.handed_in_by }
     }
@@ -391,34 +390,26 @@ pub fn Shelf.claim_box(edit self, id: Int) {
 
 // Makes the box free for anyone to claim.
 pub fn Shelf.release_box(edit self, id: Int) {
-  claim succeeds == can_hand_over(old @boxes, @user, id)
+  claim succeeds == can_release_or_submit(old @boxes, @user, id)
   claim if succeeds { has_only_restaged(old @boxes, @boxes, id, :unprocessed) }
-
-  @hand_over(id, :unprocessed)
-}
-
-// Hands the box to the archivist for review, which ends the claim.
-pub fn Shelf.submit_box(edit self, id: Int) {
-  claim succeeds == can_hand_over(old @boxes, @user, id)
-  claim if succeeds { has_only_handed_in(old @boxes, @boxes, id) }
-
-  @hand_over(id, :in_review)
-}
-
-fn Shelf.hand_over(edit self, id: Int, take stage: Stage) {
-  proved require stage is :unprocessed | :in_review
-  claim succeeds == can_hand_over(old @boxes, @user, id)
-  claim if succeeds and stage is :unprocessed { has_only_restaged(old @boxes, @boxes, id, stage) }
-  claim if succeeds and stage is :in_review { has_only_handed_in(old @boxes, @boxes, id) }
 
   at = find_box(@boxes, id)
   @user.check_may_edit(@boxes[at])
   @boxes[at].check_not_published()
-  if stage is :in_review and @boxes[at].stage is :claimed(claimant) {
-    @boxes[at].handed_in_by = claimant
-  }
+  @boxes[at].stage = :unprocessed
+  proof restaging_moves_no_number(old @boxes, @boxes)
+}
 
-  @boxes[at].stage = stage
+// Hands the box in for the archivist to review, which ends the claim.
+pub fn Shelf.submit_box(edit self, id: Int) {
+  claim succeeds == can_release_or_submit(old @boxes, @user, id)
+  claim if succeeds { has_only_handed_in(old @boxes, @boxes, id) }
+
+  at = find_box(@boxes, id)
+  @user.check_may_edit(@boxes[at])
+  @boxes[at].check_not_published()
+  if @boxes[at].stage is :claimed(claimant) { @boxes[at].handed_in_by = claimant }
+  @boxes[at].stage = :in_review
   proof restaging_moves_no_number(old @boxes, @boxes)
 }
 

@@ -64,7 +64,7 @@ spec fn can_take_out(boxes: [Box], user: User, id: Int) -> Bool {
   }
 }
 
-spec fn can_hand_over(boxes: [Box], user: User, id: Int) -> Bool {
+spec fn can_release_or_submit(boxes: [Box], user: User, id: Int) -> Bool {
   any box in boxes {
     box.id == id and is_editor(user, box) and box.stage is not :published
   }
