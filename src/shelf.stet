@@ -229,20 +229,21 @@ pub fn Shelf.add_box(edit self, id: Int, label: Str, before: Int?, set_aside: Co
 
   if @boxes.any(box => box.id == id) { fail id_in_use(id) }
   if set_aside == 0 {
+    // It takes no number, so renumbering could only do harm: it would change a series that was
+    // numbered by hand. Nor is the box refused because another in its stretch is short.
     @boxes.insert(at, Box { id, label })
     proof empty_box_is_passed_over(old @boxes, @boxes, at)
-    proof if is_as_planned(old @boxes) { adding_box_keeps_to_plan(old @boxes, @boxes, at) }
-    return
+  } else {
+    var boxes = copy @boxes
+    boxes.insert(at, Box { id, label, set_aside })
+    prove boxes == shelved
+    renumber(edit boxes)
+    proof room_is_checked(shelved, boxes, at)
+    check_none_short(boxes, at)
+    @boxes = boxes
   }
 
-  var boxes = copy @boxes
-  boxes.insert(at, Box { id, label, set_aside })
-  prove boxes == shelved
-  renumber(edit boxes)
-  proof room_is_checked(shelved, boxes, at)
-  check_none_short(boxes, at)
-  proof if is_as_planned(@boxes) { adding_box_keeps_to_plan(@boxes, boxes, at) }
-  @boxes = boxes
+  proof if is_as_planned(old @boxes) { adding_box_keeps_to_plan(old @boxes, @boxes, at) }
 }
 
 pub fn Shelf.remove_box(edit self, id: Int) {
@@ -267,6 +268,9 @@ pub fn Shelf.remove_box(edit self, id: Int) {
 
   // No other box had this id.
   prove @boxes == (old @boxes).filter(box => box.id != id)
+
+  // An empty box holds only spare numbers. If it had none there's no gap to close, and a series
+  // that was numbered by hand keeps its numbers.
   if removed.spare > 0 {
     renumber(edit @boxes)
   } else {
