@@ -378,9 +378,6 @@ pub fn Shelf.claim_box(edit self, id: Int) {
 
   // Not even the archivist takes a box straight from its claimant.
   claim every at, box in old @boxes { box.stage is :unprocessed or @boxes.get(at) == box }
-  claim if succeeds {
-    any box in @boxes { box.id == id and box.is_claimed_by(@user) }
-  }
 
   at = find_box(@boxes, id)
   if @boxes[at].is_claimed_by(@user) { return }
@@ -488,10 +485,6 @@ pub fn Shelf.publish_box(edit self, id: Int, reviewed: Str, current: Str, anyway
         @boxes[at] == box
       }
     }
-  }
-
-  claim if succeeds {
-    @user.is_archivist and @boxes.any(box => box.id == id and box.stage is :published)
   }
 
   @user.check_is_archivist()
@@ -632,11 +625,6 @@ pub fn Shelf.move_folder(edit self, id: Int, box_id: Int, before: Int?) {
 // Fails unless the user may change this folder's title, dates and notes, which are kept elsewhere.
 pub fn Shelf.check_may_describe(self, id: Int) {
   claim succeeds == any box in @boxes { folder_ids(box).has(id) and is_editor(@user, box) }
-  claim if succeeds and not @user.is_archivist {
-    any box in @boxes {
-      box.stage == :claimed(@user.id) and box.folders.any(folder => folder.id == id)
-    }
-  }
 
   (at, _) = find_folder(@boxes, id)
   @user.check_may_edit(@boxes[at])
