@@ -82,9 +82,13 @@ pub type Shelf { user: User, pub readonly boxes: List<Box> }
   // A box is never given a label that looks like another's. Two that were stored so may stay.
   claim every method { adds_no_look_alike(old @boxes, @boxes) }
   // Not even the archivist passes a claim on, or makes one for someone who didn't hand that box in.
-  claim every method { passes_no_claim_on(old @boxes, @boxes, @user) }
+  claim every method {
+    passes_no_claim_on(old @boxes, @boxes, @user.id, may_send_back: @user.is_archivist)
+  }
   // No other change makes a claim for someone else.
-  claim every method except [send_back_box] { claims_only_for(old @boxes, @boxes, @user.id) }
+  claim every method except [send_back_box] {
+    passes_no_claim_on(old @boxes, @boxes, @user.id, may_send_back: false)
+  }
   // No other change ends a claim, or takes a box to another stage. These touch only the box that
   // they name.
   claim every method except [
@@ -130,27 +134,21 @@ spec fn adds_no_look_alike(before: [Box], after: [Box]) -> Bool {
   }
 }
 
-pub spec fn passes_no_claim_on(before: [Box], after: [Box], actor: User) -> Bool {
+// Each claim was there before, or the actor made it for themselves on an unprocessed box. With
+// `may_send_back`, they may also have given an unclaimed box to the person who handed it in.
+pub spec fn passes_no_claim_on(
+  before: [Box],
+  after: [Box],
+  actor: Text,
+  may_send_back: Bool,
+) -> Bool {
   every later in after {
     if later.stage is :claimed(holder) {
       any box in before {
+        is_taken_up = box.stage is :unprocessed and holder == actor
+        is_sent_back = box.stage is :unprocessed | :in_review and box.handed_in_by == holder
         box.id == later.id
-          and (box.stage == later.stage
-            or (box.stage is :unprocessed and holder == actor.id)
-            or (box.stage is :unprocessed | :in_review
-              and actor.is_archivist
-              and box.handed_in_by == holder))
-      }
-    }
-  }
-}
-
-spec fn claims_only_for(before: [Box], after: [Box], actor: Text) -> Bool {
-  every later in after {
-    if later.stage is :claimed(holder) {
-      any box in before {
-        box.id == later.id
-          and (box.stage == later.stage or (box.stage is :unprocessed and holder == actor))
+          and (box.stage == later.stage or is_taken_up or (may_send_back and is_sent_back))
       }
     }
   }

@@ -63,7 +63,7 @@ proof fn published_rows_stay(rows: Rows, boxes: [Box], later_rows: Rows, later_b
 proof fn claims_stay(rows: Rows, boxes: [Box], later_rows: Rows, later_boxes: [Box], user: User) {
   require stores(rows, boxes),
     stores(later_rows, later_boxes),
-    shelf.passes_no_claim_on(boxes, later_boxes, user)
+    shelf.passes_no_claim_on(boxes, later_boxes, user.id, may_send_back: user.is_archivist)
   require user.is_archivist or shelf.respects_boxes(boxes, later_boxes, user.id)
   claim every id, row in rows.boxes {
     if row.holder() is some(claimant) {
