@@ -3,14 +3,9 @@ import json
 import server/access_test { Customer }
 import server/scenarios { TestClient }
 import server/test_db
-import ./scene { add_folders, publish, set_aside, signed_in, volunteer, with_server }
+import ./scene { add_box, add_folders, publish, set_aside, signed_in, volunteer, with_server }
 
 with scenarios
-
-fn add_box(archivist: TestClient, series_id: Int, label: Str) -> Int {
-  archivist.post("/series/{series_id}/boxes", json.object().put("label", label).finish())
-    .int_at("id")
-}
 
 // A series with a box at each stage. Everyone may read it, so it's only roles that are kept apart.
 fn set_up(name: Str) -> Customer {
@@ -27,8 +22,9 @@ fn set_up(name: Str) -> Customer {
 
   series_id =
     archivist.post("/series", json.object().put("title", "{name} papers").finish()).int_at("id")
-  [published, in_review, claimed, unprocessed] =
-    ["1", "2", "3", "4"].map(label => add_box(archivist, series_id, label)) else panic("four")
+  [published, in_review, claimed, unprocessed] = ["1", "2", "3", "4"].map(
+    label => add_box(archivist, series_id, label).int_at("id")
+  ) else panic("four")
   for id in [published, in_review, claimed] {
     expect claimant.post("/boxes/{id}/claim", "").status() == 200
     add_folders(claimant, id, ["{name} deeds"])
@@ -42,10 +38,7 @@ fn set_up(name: Str) -> Customer {
   expect claimant.post("/folders/{folder_id}/move", to_front).status() == 200
   next = claimant.get("/boxes/{claimed}/folders?limit=1").text_at("next")
   expect claimant.get("/boxes/{claimed}/folders?after={next}").status() == 200
-  spare_id = archivist.post(
-    "/series/{series_id}/boxes",
-    json.object().put("label", "5").put("before", claimed).finish(),
-  ).int_at("id")
+  spare_id = add_box(archivist, series_id, "5", before: claimed).int_at("id")
   expect archivist.post("/boxes/{spare_id}/move", json.object().put("before", in_review).finish())
       .status()
     == 200

@@ -3,8 +3,8 @@ import tasks
 import server/scenarios { TestClient, anonymous, checkpoint, consistently, move_clock, start }
 import server/two_worlds
 import ./scene {
-  add_series, address_of, choose_password, is_refused, mailed_code, publish_version, signed_in,
-  try_login, volunteer, with_server,
+  add_series, address_of, choose_password, id_of, invitation, is_refused, mailed_code,
+  publish_version, signed_in, try_login, volunteer, with_server,
 }
 
 with scenarios
@@ -78,7 +78,7 @@ test "a disabled volunteer is shut out until they're enabled" {
   with_server(() => {
     archivist = signed_in("archivist")
     ann = volunteer(archivist, "ann")
-    id = archivist.get("/people").text_at("items.1.id")
+    id = id_of(archivist, "ann")
     expect ann.post("/people/{id}/disable", "").status() == 403
     expect archivist.post("/people/{id}/disable", "").status() == 204
     expect ann.post("/logout", "").status() == 401
@@ -88,12 +88,6 @@ test "a disabled volunteer is shut out until they're enabled" {
     again = signed_in("ann")
     expect again.post("/logout", "").status() == 204
     expect again.post("/logout", "").status() == 401
-  })
-}
-
-fn invitation(archivist: TestClient, name: Str) -> Text {
-  mailed_code(name, () => {
-    expect archivist.post("/people", address_of(name)).status() == 201
   })
 }
 
@@ -166,7 +160,7 @@ test "a disabled volunteer can't get back in with a code" {
     archivist = signed_in("archivist")
     _ = volunteer(archivist, "ann")
     code = mailed_code("ann", () => ask_for_code("ann"))
-    id = archivist.get("/people").text_at("items.1.id")
+    id = id_of(archivist, "ann")
     expect archivist.post("/people/{id}/disable", "").status() == 204
     expect choose_password(code, "a new password").status() == 403
 
@@ -208,15 +202,6 @@ test "only the archivist can tell whether an address has been invited" {
       _ = outsider.post("/boxes/1/send-back", "")
     }
   })
-}
-
-fn id_of(archivist: TestClient, name: Str) -> Text {
-  people = archivist.get("/people")
-  at = List
-      .filled_by(people.int_at("items.size"), at => people.text_at("items.{at}.email"))
-      .find("{name}@example.org")
-    else panic("they were invited")
-  people.text_at("items.{at}.id")
 }
 
 test "a promoted volunteer keeps their password and their claims, and has the new rights at once" {

@@ -1,7 +1,9 @@
 import sim
 import tasks
 import server/scenarios { checkpoint }
-import ./scene { add_folders, add_series, is_refused, publish, signed_in, volunteer, with_server }
+import ./scene {
+  add_folders, add_series, id_of, is_refused, publish, signed_in, volunteer, with_server,
+}
 
 with scenarios
 
@@ -29,7 +31,7 @@ test "a box is claimed, released and handed in" {
     archivist = signed_in("archivist")
     (ann, bo) = (volunteer(archivist, "ann"), volunteer(archivist, "bo"))
     add_series(archivist, boxes: 1)
-    ann_id = archivist.get("/people").text_at("items.1.id")
+    ann_id = id_of(archivist, "ann")
     expect ann.post("/boxes/1/claim", "").text_at("claimant") == ann_id
     expect bo.post("/boxes/1/claim", "").status() == 409
     expect bo.post("/boxes/1/release", "").status() == 403

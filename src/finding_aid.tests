@@ -1,12 +1,7 @@
-import server/scenarios { Reply }
-import ./scene { add_folders, add_series, publish, signed_in, volunteer, with_server }
+import server/scenarios
+import ./scene { add_folders, add_series, lines_of, publish, signed_in, volunteer, with_server }
 
 with scenarios
-
-// Each row's cells, joined by bars.
-fn lines_of(reply: Reply) -> List<Text> {
-  csv.rows(reply.body.trim_prefix("\u{feff}"), ',').map(cells => cells.join("|"))
-}
 
 test "the spreadsheet has the series' folders in shelf order, and says which numbers may change" {
   with_server(() => {

@@ -1,5 +1,4 @@
 // Labels that look alike and titles that look blank, through the whole server.
-import csv
 import json
 import random
 import sim
@@ -7,17 +6,14 @@ import sql
 import tasks
 import unicode
 import server/db { Schema }
-import server/scenarios { Reply, TestClient }
+import server/scenarios { TestClient }
 import ./database { Migrations }
 import ./scene {
-  add_folders, add_series, folder_list, is_refused, publish, signed_in, with_server, with_server_on,
+  add_box, add_folders, add_series, folder_list, is_refused, lines_of, publish, signed_in,
+  with_server, with_server_on,
 }
 
 with scenarios
-
-fn add_box(archivist: TestClient, series_id: Int, label: Str) -> Reply {
-  archivist.post("/series/{series_id}/boxes", json.object().put("label", label).finish())
-}
 
 fn labels_in(client: TestClient, series_id: Int) -> List<Text> {
   listed = client.get("/series/{series_id}/boxes")
@@ -118,8 +114,8 @@ test "a series that was stored with such labels and titles goes on working" {
     expect folder_list(archivist, 1) == "1 \u{200b}" and folder_list(archivist, 2) == "2 Maps"
 
     for id in [1, 2] { expect publish(archivist, id).status() == 200 }
-    sheet = csv.rows(archivist.get("/series/1/folders.csv").body.trim_prefix("\u{feff}"), ',')
-    expect sheet[1..].map(cells => cells[..3].join("|")) == ["1|1|\u{200b}", "1\u{200b}|2|Maps"]
+    expect lines_of(archivist.get("/series/1/folders.csv"))[1..]
+      == ["1|1|\u{200b}|undated||published", "1\u{200b}|2|Maps|undated||published"]
 
     expect archivist.put("/folders/1", `{"title":"Deeds"}`).status() == 200
     expect add_box(archivist, 1, "2").status() == 201

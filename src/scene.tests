@@ -1,4 +1,5 @@
 // Helpers for the tests that run the real server beside an empty database.
+import csv
 import json
 import sql
 import server/db { Schema }
@@ -49,24 +50,39 @@ pub fn choose_password(code: Str, password: Str) -> Reply {
   anonymous().post("/password", json.object().put("code", code).put("password", password).finish())
 }
 
-// Invites someone, who accepts and signs in.
-pub fn volunteer(archivist: TestClient, name: Str) -> TestClient {
-  code = mailed_code(name, () => {
+// Invites someone, and returns the code that they're mailed.
+pub fn invitation(archivist: TestClient, name: Str) -> Text {
+  mailed_code(name, () => {
     expect archivist.post("/people", address_of(name)).status() == 201
   })
+}
 
-  expect choose_password(code, "{name}'s password").status() == 204
+// Invites someone, who accepts and signs in.
+pub fn volunteer(archivist: TestClient, name: Str) -> TestClient {
+  expect choose_password(invitation(archivist, name), "{name}'s password").status() == 204
   signed_in(name)
+}
+
+pub fn id_of(archivist: TestClient, name: Str) -> Text {
+  people = archivist.get("/people")
+  at = List
+      .filled_by(people.int_at("items.size"), at => people.text_at("items.{at}.email"))
+      .find("{name}@example.org")
+    else panic("they were invited")
+  people.text_at("items.{at}.id")
+}
+
+pub fn add_box(archivist: TestClient, series_id: Int, label: Str, before: Int? = none) -> Reply {
+  var body = json.object().put("label", label)
+  if before is some(id) { body = body.put("before", id) }
+  archivist.post("/series/{series_id}/boxes", body.finish())
 }
 
 // Adds a series whose boxes are labeled 1, 2 and so on. In a scene's first series, those are their
 // ids too.
 pub fn add_series(archivist: TestClient, boxes: Int) {
   id = archivist.post("/series", `{"title":"Mill papers"}`).int_at("id")
-  for label in 1..=boxes {
-    body = json.object().put("label", "{label}").finish()
-    expect archivist.post("/series/{id}/boxes", body).status() == 201
-  }
+  for label in 1..=boxes { expect add_box(archivist, id, "{label}").status() == 201 }
 }
 
 pub fn add_folders(client: TestClient, box_id: Int, titles: [Str]) {
@@ -85,6 +101,11 @@ pub fn folder_list(client: TestClient, box_id: Int) -> Text {
       "{reply.text_at("items.{at}.number")} {reply.text_at("items.{at}.title")}"
     })
     .join(", ")
+}
+
+// Each row of a spreadsheet, with its cells joined by bars.
+pub fn lines_of(sheet: Reply) -> List<Text> {
+  csv.rows(sheet.body.trim_prefix("\u{feff}"), ',').map(cells => cells.join("|"))
 }
 
 pub fn set_aside(client: TestClient, box_id: Int, count: Int) -> Reply {

@@ -1,9 +1,9 @@
 import sim
 import tasks
-import server/scenarios { Reply, TestClient, kill, start }
+import server/scenarios { TestClient, kill, start }
 import ./scene {
-  add_folders, add_series, folder_list, publish, publish_version, signed_in, version_of, volunteer,
-  with_server,
+  add_folders, add_series, folder_list, is_refused, publish, publish_version, signed_in, version_of,
+  volunteer, with_server,
 }
 
 with scenarios
@@ -30,7 +30,7 @@ test "each page has the version of the whole box" {
 
     expect ann.put("/folders/5", `{"title":"C","notes":"Torn"}`).status() == 200
     expect archivist.get("/boxes/2/folders?limit=2").text_at("version") != version
-    expect is_changed(publish_version(archivist, 2, version))
+    expect is_refused(publish_version(archivist, 2, version), "box_changed")
   })
 }
 
@@ -103,8 +103,6 @@ test "a version outlasts a restart and changes elsewhere, and isn't asked of a p
   })
 }
 
-fn is_changed(reply: Reply) -> Bool { reply.status() == 409 and reply.contains("box_changed") }
-
 test "a box that has gained a folder isn't published until it's read again" {
   with_server(() => {
     (archivist, ann) = set_up()
@@ -112,7 +110,7 @@ test "a box that has gained a folder isn't published until it's read again" {
     add_folders(ann, 2, ["test test"])
     claimed = archivist.get("/boxes/2").body
     expect claimed.contains(`"status":"claimed"`)
-    expect is_changed(publish_version(archivist, 2, version))
+    expect is_refused(publish_version(archivist, 2, version), "box_changed")
     expect archivist.get("/boxes/2").body == claimed
 
     expect publish(archivist, 2, anyway: true).status() == 200
@@ -126,7 +124,7 @@ test "a box that has been renumbered isn't published" {
     (archivist, _) = set_up()
     version = version_of(archivist, 2)
     expect archivist.delete("/folders/1").status() == 204
-    expect is_changed(publish_version(archivist, 2, version))
+    expect is_refused(publish_version(archivist, 2, version), "box_changed")
     expect folder_list(archivist, 2) == "2 A, 3 B, 4 C"
   })
 }
@@ -142,15 +140,14 @@ test "only the archivist publishes a box, and only with its own version" {
     }
 
     for text in [version_of(archivist, 1), "nonsense", "", "\0"] {
-      expect is_changed(publish_version(archivist, 2, text))
-      expect is_changed(publish_version(archivist, 3, text))
+      expect is_refused(publish_version(archivist, 2, text), "box_changed")
+      expect is_refused(publish_version(archivist, 3, text), "box_changed")
     }
 
     expect publish(ann, 2).status() == 403
     expect archivist.get("/boxes/2").body == claimed
 
-    empty = publish(archivist, 3)
-    expect empty.status() == 409 and not is_changed(empty)
+    expect is_refused(publish(archivist, 3), "empty")
   })
 }
 
