@@ -21,11 +21,11 @@ test "only the archivist invites people and sees who they are" {
   with_server(() => {
     archivist = signed_in("archivist")
     ann = volunteer(archivist, "ann")
-    expect ann.post("/people", address_of("bo")).status() == 403
-    expect anonymous().post("/people", address_of("bo")).status() == 401
+    expect ann.post("/people", address_of("bob")).status() == 403
+    expect anonymous().post("/people", address_of("bob")).status() == 401
     expect ann.get("/people").status() == 403
     expect archivist.post("/people", address_of("ann")).status() == 409
-    expect archivist.post("/people", `{"email":"bo"}`).status() == 400
+    expect archivist.post("/people", `{"email":"bob"}`).status() == 400
 
     people = archivist.get("/people")
     expect people.int_at("items.size") == 2
@@ -97,15 +97,15 @@ test "an invitation lets nobody in until it's used, and ends when it's replaced 
     replaced = invitation(archivist, "ann")
     expect try_login("ann", "ann's password").status() == 401
     current = invitation(archivist, "ann")
-    late = invitation(archivist, "bo")
+    late = invitation(archivist, "bob")
     expect choose_password(replaced, "ann's password").status() == 403
 
     move_clock(167h)
     expect choose_password(current, "ann's password").status() == 204
     expect try_login("ann", "ann's password").json_at("is_archivist") == "false"
     move_clock(2h)
-    expect choose_password(late, "bo's password").status() == 403
-    expect try_login("bo", "bo's password").status() == 401
+    expect choose_password(late, "bob's password").status() == 403
+    expect try_login("bob", "bob's password").status() == 401
   })
 }
 
@@ -113,7 +113,7 @@ test "asking for a code renews an invitation for a week, unless it has already r
   with_server(() => {
     archivist = signed_in("archivist")
     first = invitation(archivist, "ann")
-    _ = invitation(archivist, "bo")
+    _ = invitation(archivist, "bob")
     move_clock(144h)
     renewed = mailed_code("ann", () => ask_for_code("ann"))
     expect choose_password(first, "ann's password").status() == 403
@@ -121,7 +121,7 @@ test "asking for a code renews an invitation for a week, unless it has already r
     move_clock(144h)
     expect choose_password(renewed, "ann's password").status() == 204
     since = checkpoint()
-    ask_for_code("bo")
+    ask_for_code("bob")
     expect consistently(10s, () => since.outgoing_calls("MAIL").is_empty())
   })
 }
@@ -129,17 +129,17 @@ test "asking for a code renews an invitation for a week, unless it has already r
 test "a code changes only its own mailbox's password, and asking for one locks nobody out" {
   with_server(() => {
     archivist = signed_in("archivist")
-    (_, bo) = (volunteer(archivist, "ann"), volunteer(archivist, "bo"))
+    (_, bob) = (volunteer(archivist, "ann"), volunteer(archivist, "bob"))
     code = mailed_code("ann", () => ask_for_code("ann"))
-    _ = mailed_code("bo", () => ask_for_code("bo"))
+    _ = mailed_code("bob", () => ask_for_code("bob"))
     expect choose_password(code, "a new password").status() == 204
 
-    for name in ["bo", "archivist"] {
+    for name in ["bob", "archivist"] {
       expect try_login(name, "a new password").status() == 401
       expect try_login(name, "{name}'s password").status() == 200
     }
 
-    expect bo.get("/series").status() == 200
+    expect bob.get("/series").status() == 200
   })
 }
 
@@ -189,15 +189,15 @@ test "only the archivist can tell whether an address has been invited" {
   set_time_limit(5m)
   two_worlds.run(with_server, worlds => {
     archivist = signed_in("archivist")
-    bo = volunteer(archivist, "bo")
+    bob = volunteer(archivist, "bob")
     _ = worlds.secretly(
       owner: archivist,
-      outsiders: [bo, anonymous()],
+      outsiders: [bob, anonymous()],
       () => archivist.post("/people", address_of("ann")),
     )
     _ = anonymous().post("/forgot-password", address_of("ann"))
     _ = try_login("ann", "a wrong password")
-    for outsider in [bo, anonymous()] {
+    for outsider in [bob, anonymous()] {
       _ = publish_version(outsider, 1, "ann@example.org")
       _ = outsider.post("/boxes/1/send-back", "")
     }

@@ -29,16 +29,16 @@ test "the archivist shelves and removes boxes" {
 test "a box is claimed, released and handed in" {
   with_server(() => {
     archivist = signed_in("archivist")
-    (ann, bo) = (volunteer(archivist, "ann"), volunteer(archivist, "bo"))
+    (ann, bob) = (volunteer(archivist, "ann"), volunteer(archivist, "bob"))
     add_series(archivist, boxes: 1)
     ann_id = id_of(archivist, "ann")
     expect ann.post("/boxes/1/claim", "").text_at("claimant") == ann_id
-    expect bo.post("/boxes/1/claim", "").status() == 409
-    expect bo.post("/boxes/1/release", "").status() == 403
+    expect bob.post("/boxes/1/claim", "").status() == 409
+    expect bob.post("/boxes/1/release", "").status() == 403
 
     expect archivist.post("/boxes/1/release", "").text_at("status") == "unprocessed"
-    expect bo.post("/boxes/1/claim", "").text_at("status") == "claimed"
-    expect bo.post("/boxes/1/submit", "").text_at("status") == "in_review"
+    expect bob.post("/boxes/1/claim", "").text_at("status") == "claimed"
+    expect bob.post("/boxes/1/submit", "").text_at("status") == "in_review"
     expect ann.get("/boxes/1").json_at("claimant") == "null"
   })
 }
@@ -46,7 +46,7 @@ test "a box is claimed, released and handed in" {
 test "a box remembers the last claimant who handed it in" {
   with_server(() => {
     archivist = signed_in("archivist")
-    (ann, bo) = (volunteer(archivist, "ann"), volunteer(archivist, "bo"))
+    (ann, bob) = (volunteer(archivist, "ann"), volunteer(archivist, "bob"))
     add_series(archivist, boxes: 1)
     expect archivist.post("/boxes/1/submit", "").json_at("handed_in_by") == "null"
     expect archivist.post("/boxes/1/release", "").status() == 200
@@ -55,13 +55,13 @@ test "a box remembers the last claimant who handed it in" {
     expect ann.post("/boxes/1/submit", "").text_at("handed_in_by") == ann_id
     expect archivist.post("/boxes/1/release", "").text_at("handed_in_by") == ann_id
 
-    // Bo's claim doesn't count if it ends in another way.
-    expect bo.post("/boxes/1/claim", "").text_at("handed_in_by") == ann_id
-    expect bo.post("/boxes/1/release", "").text_at("handed_in_by") == ann_id
-    expect bo.post("/boxes/1/claim", "").status() == 200
-    add_folders(bo, 1, ["Deeds"])
+    // Bob's claim doesn't count if it ends in another way.
+    expect bob.post("/boxes/1/claim", "").text_at("handed_in_by") == ann_id
+    expect bob.post("/boxes/1/release", "").text_at("handed_in_by") == ann_id
+    expect bob.post("/boxes/1/claim", "").status() == 200
+    add_folders(bob, 1, ["Deeds"])
     expect publish(archivist, 1).text_at("handed_in_by") == ann_id
-    expect bo.get("/series/1/boxes").text_at("items.0.handed_in_by") == ann_id
+    expect bob.get("/series/1/boxes").text_at("items.0.handed_in_by") == ann_id
   })
 }
 
@@ -134,7 +134,7 @@ test "when three volunteers claim a box at once, exactly one gets it" (_order: s
   set_time_limit(5m)
   with_server(() => {
     archivist = signed_in("archivist")
-    volunteers = ["ann", "bo", "cy"].map(name => volunteer(archivist, name))
+    volunteers = ["ann", "bob", "cy"].map(name => volunteer(archivist, name))
     add_series(archivist, boxes: 1)
     replies =
       simulate(only: [], () => tasks.map_index(3, i => volunteers[i].post("/boxes/1/claim", "")))

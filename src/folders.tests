@@ -75,7 +75,7 @@ test "the next page starts where the last one ended, though an earlier box has c
 test "only the claimant and the archivist edit a box's folders" {
   with_server(() => {
     archivist = signed_in("archivist")
-    (ann, bo) = (volunteer(archivist, "ann"), volunteer(archivist, "bo"))
+    (ann, bob) = (volunteer(archivist, "ann"), volunteer(archivist, "bob"))
     add_series(archivist, boxes: 1)
     expect ann.post("/boxes/1/folders", `{"title":"Early"}`).status() == 403
     _ = ann.post("/boxes/1/claim", "")
@@ -84,15 +84,15 @@ test "only the claimant and the archivist edit a box's folders" {
     wills = ann.get("/boxes/1/folders").int_at("items.1.id")
     expect ann.put("/folders/{wills}", `{"title":"Probate"}`).status() == 200
 
-    // Bo never had the box, and Ann has now handed it in.
-    for outsider in [bo, ann] {
+    // Bob never had the box, and Ann has now handed it in.
+    for outsider in [bob, ann] {
       expect outsider.post("/boxes/1/folders", `{"title":"Mine"}`).status() == 403
       expect outsider.put("/folders/{wills}", `{"title":"Mine"}`).status() == 403
       expect outsider.delete("/folders/{wills}").status() == 403
       _ = ann.post("/boxes/1/submit", "")
     }
 
-    expect folder_list(bo, 1) == "1 Deeds, 2 Probate"
+    expect folder_list(bob, 1) == "1 Deeds, 2 Probate"
   })
 }
 
@@ -101,7 +101,7 @@ test "volunteers who type at the same time get numbers that run on" (_order: sim
   set_time_limit(5m)
   with_server(() => {
     archivist = signed_in("archivist")
-    volunteers = ["ann", "bo", "cy"].map(name => volunteer(archivist, name))
+    volunteers = ["ann", "bob", "cy"].map(name => volunteer(archivist, name))
     add_series(archivist, boxes: 3)
     for i, person in volunteers { _ = person.post("/boxes/{i + 1}/claim", "") }
     _ = simulate(only: [], () => tasks.map_index(3, i => add_folders(volunteers[i], i + 1, [

@@ -82,7 +82,7 @@ test "the server agrees with the model" (steps: Steps) {
   set_time_limit(5m)
   with_server(() => {
     archivist = signed_in("archivist")
-    clients = [archivist, volunteer(archivist, "ann"), volunteer(archivist, "bo")]
+    clients = [archivist, volunteer(archivist, "ann"), volunteer(archivist, "bob")]
     listed = archivist.get("/people")
     people = List.filled_by(3, at => listed.text_at("items.{at}.id"))
     add_series(archivist, boxes: 0)
@@ -181,10 +181,10 @@ test "the numbers in a box freeze as they stood, when it's published amid other 
   set_time_limit(5m)
   with_server(() => {
     archivist = signed_in("archivist")
-    (ann, bo) = (volunteer(archivist, "ann"), volunteer(archivist, "bo"))
+    (ann, bob) = (volunteer(archivist, "ann"), volunteer(archivist, "bob"))
     add_series(archivist, boxes: 2)
-    _ = (ann.post("/boxes/1/claim", ""), bo.post("/boxes/2/claim", ""))
-    add_folders(bo, 2, ["Maps"])
+    _ = (ann.post("/boxes/1/claim", ""), bob.post("/boxes/2/claim", ""))
+    add_folders(bob, 2, ["Maps"])
 
     (early, published, late) = simulate(
       only: [],
@@ -195,7 +195,7 @@ test "the numbers in a box freeze as they stood, when it's published amid other 
           expect [1, 2, 3].any(_ => publish(archivist, 2, anyway: true).status() == 200)
           folder_list(archivist, 2)
         },
-        () => bo.post("/boxes/2/folders", `{"title":"Wills"}`),
+        () => bob.post("/boxes/2/folders", `{"title":"Wills"}`),
       ),
     )
 

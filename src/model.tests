@@ -1,7 +1,7 @@
 // A plain model of one series, written from the spec. It knows who may do what and where each
 // folder is, and it judges numbers by how they're printed. It uses none of the program's code.
 
-pub type Who = archivist | ann | bo
+pub type Who = archivist | ann | bob
 
 pub type Kind =
   | add_box
@@ -64,14 +64,14 @@ pub type Model { boxes: List<ModelBox> = [], cited: Map<Int, Text> = Map() }
 
 pub fn Model.new() -> Model { Model {} }
 
-// Three boxes with two folders each. Ann has the first and Bo the second.
+// Three boxes with two folders each. Ann has the first and Bob the second.
 pub fn opening_steps() -> List<Step> {
   step = Step { kind: :add_box, volunteer: none, box: 0, folder: 0, place: 0, count: 0 }
   var steps: List<Step> = [step, step, step]
   for at in 0..6 { steps.push(Step { ..step, kind: :add_folder, box: at % 3 }) }
   steps + [
     Step { ..step, kind: :claim_box, volunteer: :ann },
-    Step { ..step, kind: :claim_box, volunteer: :bo, box: 1 },
+    Step { ..step, kind: :claim_box, volunteer: :bob, box: 1 },
   ]
 }
 

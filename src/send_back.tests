@@ -20,7 +20,7 @@ fn set_up() -> (TestClient, TestClient, TestClient) {
 fn list_box(client: TestClient, box_id: Int, titles: [Str] = []) -> Text {
   id = client.post("/boxes/{box_id}/claim", "").text_at("claimant")
   add_folders(client, box_id, titles)
-  expect shown(client.post("/boxes/{box_id}/submit", "")) == "in_review null {id}"
+  expect standing_of(client.post("/boxes/{box_id}/submit", "")) == "in_review null {id}"
   id
 }
 
@@ -29,7 +29,7 @@ fn send_back(client: TestClient, box_id: Int) -> Reply {
 }
 
 // A box's status, claimant and handed_in_by.
-fn shown(box: Reply) -> Text {
+fn standing_of(box: Reply) -> Text {
   expect box.status() == 200
   ["status", "claimant", "handed_in_by"].map(name => box.json_at(name)).join(" ").replace(`"`, "")
 }
@@ -38,16 +38,16 @@ test "a box goes back to whoever handed it in, even after a restart, and no mail
   with_server(() => {
     (archivist, ann, bob) = set_up()
     ann_id = list_box(ann, 1, ["Deeds", "Wills"])
-    expect shown(archivist.get("/boxes/2")) == "unprocessed null null"
+    expect standing_of(archivist.get("/boxes/2")) == "unprocessed null null"
     kill()
     start([])
 
     since = checkpoint()
-    expect shown(send_back(archivist, 1)) == "claimed {ann_id} {ann_id}"
+    expect standing_of(send_back(archivist, 1)) == "claimed {ann_id} {ann_id}"
     expect ann.post("/boxes/1/folders", `{"title":"Maps"}`).text_at("number") == "3"
     expect bob.post("/boxes/1/folders", `{"title":"Plans"}`).status() == 403
     expect consistently(20s, () => since.outgoing_calls("MAIL").is_empty())
-    expect shown(ann.post("/boxes/1/release", "")) == "unprocessed null {ann_id}"
+    expect standing_of(ann.post("/boxes/1/release", "")) == "unprocessed null {ann_id}"
   })
 }
 
@@ -55,9 +55,9 @@ test "a box that was released can be sent back, and doing so again changes nothi
   with_server(() => {
     (archivist, ann, _) = set_up()
     ann_id = list_box(ann, 1)
-    expect shown(archivist.post("/boxes/1/release", "")) == "unprocessed null {ann_id}"
+    expect standing_of(archivist.post("/boxes/1/release", "")) == "unprocessed null {ann_id}"
     first = send_back(archivist, 1)
-    expect shown(first) == "claimed {ann_id} {ann_id}"
+    expect standing_of(first) == "claimed {ann_id} {ann_id}"
     again = send_back(archivist, 1)
     expect again.status() == 200 and again.body == first.body
   })
@@ -67,10 +67,10 @@ test "a box that the archivist hands in goes back to its claimant" {
   with_server(() => {
     (archivist, _, bob) = set_up()
     bob_id = bob.post("/boxes/2/claim", "").text_at("claimant")
-    expect shown(archivist.post("/boxes/2/submit", "")) == "in_review null {bob_id}"
+    expect standing_of(archivist.post("/boxes/2/submit", "")) == "in_review null {bob_id}"
     expect archivist.post("/boxes/2/release", "").status() == 200
-    expect shown(archivist.post("/boxes/2/submit", "")) == "in_review null {bob_id}"
-    expect shown(send_back(archivist, 2)) == "claimed {bob_id} {bob_id}"
+    expect standing_of(archivist.post("/boxes/2/submit", "")) == "in_review null {bob_id}"
+    expect standing_of(send_back(archivist, 2)) == "claimed {bob_id} {bob_id}"
   })
 }
 
@@ -80,7 +80,7 @@ test "a box goes back to the last person who handed it in" {
     _ = list_box(ann, 1)
     expect archivist.post("/boxes/1/release", "").status() == 200
     bob_id = list_box(bob, 1)
-    expect shown(send_back(archivist, 1)) == "claimed {bob_id} {bob_id}"
+    expect standing_of(send_back(archivist, 1)) == "claimed {bob_id} {bob_id}"
   })
 }
 
@@ -98,7 +98,7 @@ test "sending back changes no number, count or version, and ends once a box is p
     expect box.text_at("first_number") == "1" and box.text_at("last_number") == "2"
     expect folder_list(archivist, 2) == "11 Maps"
     expect [1, 2].map(id => version_of(archivist, id)) == versions
-    expect shown(publish_version(archivist, 1, versions[0])) == "published null {ann_id}"
+    expect standing_of(publish_version(archivist, 1, versions[0])) == "published null {ann_id}"
     expect is_refused(send_back(archivist, 1), "published")
   })
 }
@@ -126,9 +126,9 @@ test "only the archivist sends a box back, and only to someone who handed it in 
 
     expect archivist.post("/people/{ann_id}/disable", "").status() == 204
     expect is_refused(send_back(archivist, 1), "not_active")
-    expect shown(archivist.get("/boxes/1")) == "in_review null {ann_id}"
+    expect standing_of(archivist.get("/boxes/1")) == "in_review null {ann_id}"
     expect archivist.post("/people/{ann_id}/enable", "").status() == 204
-    expect shown(send_back(archivist, 1)) == "claimed {ann_id} {ann_id}"
+    expect standing_of(send_back(archivist, 1)) == "claimed {ann_id} {ann_id}"
   })
 }
 
@@ -139,11 +139,11 @@ test "sending back doesn't take a box from someone who has claimed it since" {
     expect archivist.post("/boxes/1/release", "").status() == 200
     bob_id = bob.post("/boxes/1/claim", "").text_at("claimant")
     expect is_refused(send_back(archivist, 1), "not_available")
-    expect shown(archivist.get("/boxes/1")) == "claimed {bob_id} {ann_id}"
+    expect standing_of(archivist.get("/boxes/1")) == "claimed {bob_id} {ann_id}"
     add_folders(bob, 1, ["Deeds"])
 
     expect archivist.post("/boxes/1/release", "").status() == 200
-    expect shown(send_back(archivist, 1)) == "claimed {ann_id} {ann_id}"
+    expect standing_of(send_back(archivist, 1)) == "claimed {ann_id} {ann_id}"
   })
 }
 
@@ -180,7 +180,7 @@ test "a retried request doesn't send a box back again once it has been corrected
     first = send_back(retrying, 1)
     expect ann.post("/boxes/1/submit", "").status() == 200
     expect send_back(retrying, 1).body == first.body
-    expect shown(archivist.get("/boxes/1")) == "in_review null {ann_id}"
+    expect standing_of(archivist.get("/boxes/1")) == "in_review null {ann_id}"
   })
 }
 
@@ -219,7 +219,7 @@ test "a box doesn't go back to a disabled person for whom it's handed in at that
     )
 
     expect is_refused(sent, "not_available") or is_refused(sent, "not_active")
-    expect shown(archivist.get("/boxes/1")) == "in_review null {bob_id}"
+    expect standing_of(archivist.get("/boxes/1")) == "in_review null {bob_id}"
   })
 }
 
@@ -237,8 +237,8 @@ test "someone who's disabled as their box is sent back can't edit it" (_order: s
     )
 
     expect disabling.status() == 204
-    expect shown(archivist.get("/boxes/1"))
-      == if is_refused(sent, "not_active") { "in_review null {ann_id}" } else { shown(sent) }
+    expect standing_of(archivist.get("/boxes/1"))
+      == if is_refused(sent, "not_active") { "in_review null {ann_id}" } else { standing_of(sent) }
     expect ann.post("/boxes/1/folders", `{"title":"Deeds"}`).status() == 401
   })
 }

@@ -37,7 +37,7 @@ fn numbering(client: TestClient) -> Text {
 }
 
 // A box's set_aside, spare, folder_count, first_number and last_number.
-fn shown(box: Reply) -> Text {
+fn figures_of(box: Reply) -> Text {
   expect box.status() is 200 | 201
   ["set_aside", "spare", "folder_count", "first_number", "last_number"]
     .map(name => box.json_at(name))
@@ -55,12 +55,12 @@ test "a later box keeps its numbers and its version while an earlier one fills i
     fill(ann, 1, 40)
     kill()
     start([])
-    expect shown(ann.get("/boxes/1")) == `60 20 40 "1" "40"`
+    expect figures_of(ann.get("/boxes/1")) == `60 20 40 "1" "40"`
 
     expect publish_version(archivist, 2, version).status() == 200
-    expect shown(publish(archivist, 1)) == `0 0 40 "1" "40"`
+    expect figures_of(publish(archivist, 1)) == `0 0 40 "1" "40"`
     expect archivist.post("/boxes/1/folders", `{"title":"F"}`).text_at("number") == "40a"
-    expect shown(archivist.get("/boxes/2")) == `0 0 5 "61" "65"`
+    expect figures_of(archivist.get("/boxes/2")) == `0 0 5 "61" "65"`
   })
 }
 
@@ -95,7 +95,7 @@ test "folders have first call on a stretch's numbers, and a short box gets its s
 test "a count isn't raised, and a box isn't added with one, if a box in that stretch would be short" {
   with_server(() => {
     archivist = set_up([4, 4, 4])
-    expect shown(archivist.post("/series/1/boxes", `{"label":"4"}`)) == "0 0 0 null null"
+    expect figures_of(archivist.post("/series/1/boxes", `{"label":"4"}`)) == "0 0 0 null null"
     fill(archivist, 4, 1)
     expect publish(archivist, 4).status() == 200
     fill(archivist, 3, 6)
@@ -130,7 +130,7 @@ test "a new box can be given a count, whatever is short in another stretch" {
         == 400
     }
 
-    expect shown(archivist.post("/series/1/boxes", `{"label":"4","set_aside":3}`))
+    expect figures_of(archivist.post("/series/1/boxes", `{"label":"4","set_aside":3}`))
       == "3 3 0 null null"
     expect archivist.post("/series/1/boxes", `{"label":"5","before":1,"set_aside":0}`).status()
       == 201
@@ -180,7 +180,7 @@ test "a box that has filled its count is warned of until it's handed in" {
     fill(ann, 1, 2)
     fill(archivist, 2, 1)
     expect warns_of(publish(archivist, 2), "1")
-    expect shown(ann.post("/boxes/1/submit", "")) == `2 0 2 "1" "2"`
+    expect figures_of(ann.post("/boxes/1/submit", "")) == `2 0 2 "1" "2"`
     expect publish(archivist, 2).status() == 200
     expect archivist.post("/boxes/2/folders", `{"title":"F","before":3}`).status() == 201
     expect numbering(archivist) == "1 2 | 2a 3 | "
@@ -224,7 +224,7 @@ test "a count moves with its box, and goes when the box is deleted" {
     expect archivist.post("/boxes/1/move", `{"before":3}`).status() == 200
     expect numbering(archivist) == "1 | +10 | 12"
     expect publish(archivist, 2).status() == 200
-    expect shown(archivist.post("/boxes/1/move", `{"before":2}`)) == "10 0 0 null null"
+    expect figures_of(archivist.post("/boxes/1/move", `{"before":2}`)) == "10 0 0 null null"
     expect numbering(archivist) == " | 1 | 2"
     expect archivist.post("/boxes/1/move", `{"before":3}`).status() == 200
     expect numbering(archivist) == "1 | +10 | 12"
@@ -237,7 +237,7 @@ test "only the archivist sets aside, from 0 to 1,000 numbers, for an unpublished
   with_server(() => {
     archivist = set_up([])
     ann = volunteer(archivist, "ann")
-    expect shown(ann.post("/boxes/1/claim", "")) == "0 0 0 null null"
+    expect figures_of(ann.post("/boxes/1/claim", "")) == "0 0 0 null null"
     expect set_aside(ann, 1, 5).status() == 403
     for body in [
       `{"count":-1}`,
@@ -252,7 +252,7 @@ test "only the archivist sets aside, from 0 to 1,000 numbers, for an unpublished
       expect ann.post("/boxes/1/set-aside", body).status() == 403
     }
 
-    expect shown(set_aside(archivist, 1, 1_000)) == "1000 1000 0 null null"
+    expect figures_of(set_aside(archivist, 1, 1_000)) == "1000 1000 0 null null"
     expect archivist.post("/boxes/2/folders", `{"title":"F"}`).text_at("number") == "1001"
     expect publish(archivist, 2).status() == 200
     expect is_refused(set_aside(archivist, 2, 0), "published")

@@ -34,15 +34,15 @@ test "a claimed box is nobody else's until it's released" {
   ann.claim_box(1)
   ann.claim_box(1)
 
-  var bo = ann.opened_by(volunteer("bo"))
-  expect bo.claim_box(1) fails e and e.code == "not_available"
-  expect bo.release_box(1) fails e and e.code == "not_yours"
-  expect bo.submit_box(1) fails e and e.code == "not_yours"
+  var bob = ann.opened_by(volunteer("bob"))
+  expect bob.claim_box(1) fails e and e.code == "not_available"
+  expect bob.release_box(1) fails e and e.code == "not_yours"
+  expect bob.submit_box(1) fails e and e.code == "not_yours"
 
   ann.release_box(1)
-  bo = ann.opened_by(volunteer("bo"))
-  bo.claim_box(1)
-  expect bo.boxes[0].stage == :claimed("bo")
+  bob = ann.opened_by(volunteer("bob"))
+  bob.claim_box(1)
+  expect bob.boxes[0].stage == :claimed("bob")
 }
 
 test "a box that's in review is the archivist's, who can release it" {

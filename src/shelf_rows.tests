@@ -18,7 +18,7 @@ fn four_boxes() -> List<Box> {
       stage: :published,
       folders: [folder(4, 11, "-a"), folder(2, 11, "a")],
     },
-    Box { id: 1, label: "4", stage: :in_review, folders: [folder(3, 12, "")], handed_in_by: "bo" },
+    Box { id: 1, label: "4", stage: :in_review, folders: [folder(3, 12, "")], handed_in_by: "bob" },
   ]
 }
 

@@ -9,18 +9,18 @@ import ./database
 import ./numbers { Number }
 import ./shelf { Box, Folder }
 
-// Box 1 is Ann's, box 2 is Bo's and has folder 1, and box 3 is unprocessed. Ann once handed
-// in box 2, and Bo box 3.
+// Box 1 is Ann's, box 2 is Bob's and has folder 1, and box 3 is unprocessed. Ann once handed
+// in box 2, and Bob box 3.
 const seed = db.step(
   "seed",
   """
     insert into st_member (id, name, login_name, stamp)
-    select id, id, id, '' from unnest(array['ann', 'bo', 'cy']) id;
+    select id, id, id, '' from unnest(array['ann', 'bob', 'cy']) id;
     insert into series (title) values ('Mill papers');
     insert into box (series_id, position, label, status, claimant)
-    values (1, 0, '1', 'claimed', 'ann'), (1, 1, '2', 'claimed', 'bo'), (1, 2, '3', 'unprocessed', null);
+    values (1, 0, '1', 'claimed', 'ann'), (1, 1, '2', 'claimed', 'bob'), (1, 2, '3', 'unprocessed', null);
     update box set handed_in_by = 'ann' where id = 2;
-    update box set handed_in_by = 'bo' where id = 3;
+    update box set handed_in_by = 'bob' where id = 3;
     insert into folder (series_id, box_id, whole, suffix) values (1, 2, 1, '');
     insert into description (folder_id, title, notes) values (1, 'Maps', '')
     """,
@@ -34,8 +34,8 @@ fn seeded_boxes() -> List<Box> {
   maps = Folder { id: 1, number: Number { whole: 1 } }
   [
     Box { id: 1, label: "1", stage: :claimed("ann") },
-    Box { id: 2, label: "2", stage: :claimed("bo"), folders: [maps], handed_in_by: "ann" },
-    Box { id: 3, label: "3", handed_in_by: "bo" },
+    Box { id: 2, label: "2", stage: :claimed("bob"), folders: [maps], handed_in_by: "ann" },
+    Box { id: 3, label: "3", handed_in_by: "bob" },
   ]
 }
 
@@ -47,12 +47,12 @@ table Change             | who: Str {
   claim_third_as_cy      | "cy"
   claim_second           | "cy"
   add_to_first           | "ann"
-  add_to_second          | "bo"
+  add_to_second          | "bob"
   add_to_front_of_second | "archivist"
-  remove_maps            | "bo"
+  remove_maps            | "bob"
   move_maps              | "archivist"
   release_second         | "archivist"
-  submit_second          | "bo"
+  submit_second          | "bob"
   send_back_second       | "archivist"
   send_back_third        | "archivist"
   publish_second         | "archivist"
@@ -149,7 +149,7 @@ test "a volunteer's correction never lands after their box has been taken from t
         only: [],
         () => tasks.all(
           () => status_of(
-            () => db.transaction(tx => describe_folder(edit tx, 1, user("bo"), Description {
+            () => db.transaction(tx => describe_folder(edit tx, 1, user("bob"), Description {
               title: "Plans",
             }))
           ),
@@ -191,9 +191,9 @@ type Meddling =
 fn Meddling.apply(self, edit tx: Tx) {
   plans = Description { title: "Plans" }
   match self {
-    :add_folder => _ = add_folder(edit tx, 2, user("bo"), none, plans)
-    :correct_title => describe_folder(edit tx, 1, user("bo"), plans)
-    :remove_folder => change_around_folder(edit tx, 1, user("bo"), shelf => shelf.remove_folder(1))
+    :add_folder => _ = add_folder(edit tx, 2, user("bob"), none, plans)
+    :correct_title => describe_folder(edit tx, 1, user("bob"), plans)
+    :remove_folder => change_around_folder(edit tx, 1, user("bob"), shelf => shelf.remove_folder(1))
     :renumber => _ = add_folder(edit tx, 1, user("ann"), none, plans)
     :set_aside_earlier =>
       change_around_box(edit tx, 1, user("archivist"), shelf => shelf.set_aside(1, 5))
