@@ -28,7 +28,12 @@ const seed = db.step(
 
 with fake_net.Network = test_db.network(),
   Net = fake_net.FakeNet {},
-  test_db.TestDb = test_db.new(database.Migrations.steps + [seed])
+  test_db.TestDb = test_db.new(database.Migrations.steps + [seed]),
+  db.Pool = db.new_pool()
+
+// Connects as main does. Each test provides `db.Db` itself, since a `with` in here wouldn't apply
+// to its closure.
+fn connect(work: fn(take db.Database)) { test_db.connect(db.all_read_committed(), work) }
 
 fn seeded_boxes() -> List<Box> {
   maps = Folder { id: 1, number: Number { whole: 1 } }
@@ -111,26 +116,23 @@ test "any three changes at once end as they would have one after another" (
   _order: sim.Seed,
 ) {
   set_time_limit(5m)
-  test_db.connect(
-    db.all_read_committed(),
-    connection => with db.Pool = db.new_pool(), db.Db = connection {
-      statuses = simulate(
-        only: [],
-        () => tasks.map_index(3, at => status_of(() => db.transaction(tx => {
-          change_shelf(
-            edit tx,
-            1,
-            user(changes[at].who),
-            shelf => changes[at].apply(edit shelf, 10 + at),
-          )
-        }))),
-      )
+  connect(connection => with db.Db = connection {
+    statuses = simulate(
+      only: [],
+      () => tasks.map_index(3, at => status_of(() => db.transaction(tx => {
+        change_shelf(
+          edit tx,
+          1,
+          user(changes[at].who),
+          shelf => changes[at].apply(edit shelf, 10 + at),
+        )
+      }))),
+    )
 
-      outcome = (statuses, stored_rows())
-      orders = [[0, 1, 2], [0, 2, 1], [1, 0, 2], [1, 2, 0], [2, 0, 1], [2, 1, 0]]
-      expect orders.any(order => in_turn(changes, order) == outcome)
-    },
-  )
+    outcome = (statuses, stored_rows())
+    orders = [[0, 1, 2], [0, 2, 1], [1, 0, 2], [1, 2, 0], [2, 0, 1], [2, 1, 0]]
+    expect orders.any(order => in_turn(changes, order) == outcome)
+  })
 }
 
 fn title_of_maps() -> Text? {
@@ -142,35 +144,27 @@ test "a volunteer's correction never lands after their box has been taken from t
 ) {
   set_time_limit(5m)
   ending = each(Change.release_second, :publish_second)
-  test_db.connect(
-    db.all_read_committed(),
-    connection => with db.Pool = db.new_pool(), db.Db = connection {
-      (status, reviewed) = simulate(
-        only: [],
-        () => tasks.all(
-          () => status_of(
-            () => db.transaction(tx => describe_folder(edit tx, 1, user("bob"), Description {
-              title: "Plans",
-            }))
-          ),
-          () => {
-            db.transaction(
-              tx => change_shelf(
-                edit tx,
-                1,
-                user("archivist"),
-                shelf => ending.apply(edit shelf, 0),
-              )
-            )
-            title_of_maps()
-          },
+  connect(connection => with db.Db = connection {
+    (status, reviewed) = simulate(
+      only: [],
+      () => tasks.all(
+        () => status_of(
+          () => db.transaction(tx => describe_folder(edit tx, 1, user("bob"), Description {
+            title: "Plans",
+          }))
         ),
-      )
+        () => {
+          db.transaction(
+            tx => change_shelf(edit tx, 1, user("archivist"), shelf => ending.apply(edit shelf, 0))
+          )
+          title_of_maps()
+        },
+      ),
+    )
 
-      expect title_of_maps() == reviewed
-      expect (status == 200 and reviewed == "Plans") or (status == 403 and reviewed == "Maps")
-    },
-  )
+    expect title_of_maps() == reviewed
+    expect (status == 200 and reviewed == "Plans") or (status == 403 and reviewed == "Maps")
+  })
 }
 
 fn listed_in_second(edit tx: Tx) -> List<Text> {
@@ -207,38 +201,35 @@ test "a change that arrives as a box is published is never frozen with it" (
   _order: sim.Seed,
 ) {
   set_time_limit(5m)
-  test_db.connect(
-    db.all_read_committed(),
-    connection => with db.Pool = db.new_pool(), db.Db = connection {
-      version = db.snapshot(tx => versions.of_box(edit tx, 2))
-      (published, changed) = simulate(
-        only: [],
-        () => tasks.all(
-          () => status_of(
-            () => db.transaction(
-              tx => publish_box(edit tx, 2, user("archivist"), version, anyway: true)
-            )
-          ),
-          () => status_of(() => db.transaction(tx => meddling.apply(edit tx))),
+  connect(connection => with db.Db = connection {
+    version = db.snapshot(tx => versions.of_box(edit tx, 2))
+    (published, changed) = simulate(
+      only: [],
+      () => tasks.all(
+        () => status_of(
+          () => db.transaction(
+            tx => publish_box(edit tx, 2, user("archivist"), version, anyway: true)
+          )
         ),
-      )
+        () => status_of(() => db.transaction(tx => meddling.apply(edit tx))),
+      ),
+    )
 
-      status = stored_rows().boxes[2].status
-      if published == 200 {
-        expect status is :published and db.snapshot(tx => listed_in_second(edit tx)) == ["1 Maps"]
-        expect match meddling {
-          :add_folder | :correct_title | :remove_folder => changed == 403
-          :renumber => changed == 200
-          :set_aside_earlier => changed == 409
-          // Its own count isn't part of its version, so that may have come first.
-          :set_aside_for_it => changed is 200 | 409
-        }
-
-        expect stored_rows().boxes.all((_, row) => row.set_aside == 0 and row.spare == 0)
-      } else {
-        expect meddling is not :set_aside_for_it
-        expect published == 409 and changed == 200 and status is :claimed
+    status = stored_rows().boxes[2].status
+    if published == 200 {
+      expect status is :published and db.snapshot(tx => listed_in_second(edit tx)) == ["1 Maps"]
+      expect match meddling {
+        :add_folder | :correct_title | :remove_folder => changed == 403
+        :renumber => changed == 200
+        :set_aside_earlier => changed == 409
+        // Its own count isn't part of its version, so that may have come first.
+        :set_aside_for_it => changed is 200 | 409
       }
-    },
-  )
+
+      expect stored_rows().boxes.all((_, row) => row.set_aside == 0 and row.spare == 0)
+    } else {
+      expect meddling is not :set_aside_for_it
+      expect published == 409 and changed == 200 and status is :claimed
+    }
+  })
 }
