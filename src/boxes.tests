@@ -1,9 +1,7 @@
 import sim
 import tasks
-import server/scenarios { checkpoint }
-import ./scene {
-  add_folders, add_series, id_of, is_refused, publish, signed_in, volunteer, with_server,
-}
+import server/scenarios
+import ./scene { add_folders, add_series, id_of, publish, signed_in, volunteer, with_server }
 
 with scenarios
 
@@ -84,48 +82,6 @@ test "a box shows how many folders it has, and their first and last numbers" {
       fields = ["folder_count", "first_number", "last_number"].map(name => shown.json_at(name))
       expect fields.join(" ") == expected and listed.json_at("items.{at}") == shown.body
     }
-  })
-}
-
-// What a log, JSON or a message's placeholders would treat specially.
-const awkward: List<Text> = [
-  `"`,
-  `\`,
-  `\x22`,
-  "'",
-  `{label}`,
-  `{`,
-  " ",
-  "\n",
-  "\r",
-  "\t",
-  "\u{1b}",
-  "\u{7f}",
-  "\u{85}",
-  "\u{2028}",
-  "\u{202e}",
-  "\u{200b}",
-  "é",
-  "\u{1f4e6}",
-]
-
-type Picks = List<u8> where it.size <= 4
-
-test "any label is in a warning as its box shows it, and none reaches the log" (picks: Picks) {
-  set_time_limit(5m)
-  typed = "Zq" + picks.map(pick => copy awkward[Int(pick) % awkward.size]).join("")
-  with_server(() => {
-    archivist = signed_in("archivist")
-    add_series(archivist, boxes: 1)
-    add_folders(archivist, 1, ["Deeds"])
-    since = checkpoint()
-    in_front = json.object().put("label", typed).put("before", 1).finish()
-    shown = archivist.post("/series/1/boxes", in_front).text_at("label")
-
-    warning = publish(archivist, 1)
-    expect is_refused(warning, "earlier_unfinished")
-    expect warning.text_at("error").starts_with("Box {shown} is unfinished")
-    expect since.places_reached("Zq") == [:peer("sql")]
   })
 }
 

@@ -1,9 +1,9 @@
 // Setting numbers aside, through the whole server.
 import json
-import server/scenarios { Reply, TestClient, kill, start }
+import server/scenarios { Reply, TestClient, checkpoint, kill, start }
 import ./scene {
-  add_folders, add_series, folder_list, is_refused, publish, publish_version, set_aside, signed_in,
-  version_of, volunteer, with_server,
+  add_box, add_folders, add_series, folder_list, is_refused, publish, publish_version, set_aside,
+  signed_in, version_of, volunteer, with_server,
 }
 
 with scenarios
@@ -197,20 +197,64 @@ test "the warning names the first box that has no spare number, and comes after 
   })
 }
 
+// Shelves a box with this label in front of a listed one, and checks the warning that publishing
+// the listed one gets. Returns the label as the box shows it.
+fn check_warning_for(archivist: TestClient, typed: Str) -> Text {
+  add_series(archivist, boxes: 1)
+  fill(archivist, 1, 1)
+  label = add_box(archivist, 1, typed, before: 1).text_at("label")
+  before = archivist.get("/series/1/boxes").body
+
+  warning = publish(archivist, 1)
+  message =
+    "Box {label} is unfinished and has no spare number. Set some aside for it, or publish anyway."
+  expect warning.status() == 409
+  expect warning.body
+    == json.object().put("error", message).put("code", "earlier_unfinished").finish()
+  expect archivist.get("/series/1/boxes").body == before
+  expect publish(archivist, 1, anyway: true).status() == 200
+  label
+}
+
 test "the warning gives a label just as its box shows it" {
   label = each(`12" discs`, `a\b`, `Müller "A" 日本`)
   with_server(() => {
-    archivist = signed_in("archivist")
-    add_series(archivist, boxes: 1)
-    fill(archivist, 1, 1)
-    in_front = json.object().put("label", label).put("before", 1).finish()
-    expect archivist.post("/series/1/boxes", in_front).text_at("label") == label
-    before = archivist.get("/series/1/boxes").body
+    expect check_warning_for(signed_in("archivist"), label) == label
+  })
+}
 
-    warning = publish(archivist, 1)
-    expect warns_of(warning, label) and not warning.body.contains(`\x`)
-    expect archivist.get("/series/1/boxes").body == before
-    expect publish(archivist, 1, anyway: true).status() == 200
+// What a log, JSON or a message's placeholders would treat specially.
+const awkward: List<Text> = [
+  `"`,
+  `\`,
+  `\x22`,
+  "'",
+  `{label}`,
+  `{`,
+  " ",
+  "\n",
+  "\r",
+  "\t",
+  "\u{1b}",
+  "\u{7f}",
+  "\u{85}",
+  "\u{2028}",
+  "\u{202e}",
+  "\u{200b}",
+  "é",
+  "\u{1f4e6}",
+]
+
+type Picks = List<u8> where it.size <= 4
+
+test "any label is in a warning as its box shows it, and none reaches the log" (picks: Picks) {
+  set_time_limit(5m)
+  typed = "Zq" + picks.map(pick => copy awkward[Int(pick) % awkward.size]).join("")
+  with_server(() => {
+    archivist = signed_in("archivist")
+    since = checkpoint()
+    _ = check_warning_for(archivist, typed)
+    expect since.places_reached("Zq") == [:peer("sql")]
   })
 }
 
