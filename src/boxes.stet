@@ -11,7 +11,7 @@ import ./access { BoxRows }
 import ./accounts { user_of }
 import ./appearance
 import ./series
-import ./shelf { Count }
+import ./shelf { Count, User }
 import ./shelf_rows { Status }
 import ./shelving { change_around_box }
 
@@ -26,7 +26,7 @@ pub fn add_routes(edit router: http.Router<Text>) {
   router.change("POST /boxes/:id/release", release_box)
   router.change("POST /boxes/:id/submit", submit_box)
   router.change_after("POST /boxes/:id/send-back", find_disabled, send_back_box)
-  router.with_errors(name_box, group => group.change("POST /boxes/:id/publish", publish_box))
+  router.with_errors(send_warning, group => group.change("POST /boxes/:id/publish", publish_box))
 }
 
 data BoxView is Row {
@@ -97,18 +97,24 @@ fn move_box(caller: MaybeStaff<Text>, edit tx: Tx, id: Int, to: BoxMove) -> BoxV
   view(edit tx, id)
 }
 
+// Call this before reading the body, so that an unknown box gets 404 and a volunteer 403, whatever
+// the body is.
+fn archivist_for_box(caller: MaybeStaff<Text>, edit tx: Tx, id: Int) -> User {
+  check_exists(edit tx, id)
+  user = user_of(caller)
+  user.check_is_archivist()
+  user
+}
+
 data SetAside is Json { count: Count }
 
-// An unknown box gets 404 and a volunteer 403, whatever the body is.
 fn set_aside(
   caller: MaybeStaff<Text>,
   edit tx: Tx,
   id: Int,
   body: http.Later<SetAside>,
 ) -> BoxView {
-  check_exists(edit tx, id)
-  user = user_of(caller)
-  user.check_is_archivist()
+  user = archivist_for_box(caller, edit tx, id)
   count = body.read().count
   change_around_box(edit tx, id, user, shelf => shelf.set_aside(id, count))
   view(edit tx, id)
@@ -150,24 +156,25 @@ fn send_back_box(caller: MaybeStaff<Text>, edit tx: Tx, asked: SendBack) -> BoxV
 
 data Review is Json { reviewed: Text, anyway: Bool = false }
 
-// An unknown box gets 404 and a volunteer 403, whatever the body is.
 fn publish_box(
   caller: MaybeStaff<Text>,
   edit tx: Tx,
   id: Int,
   body: http.Later<Review>,
 ) -> BoxView {
-  check_exists(edit tx, id)
-  user = user_of(caller)
-  user.check_is_archivist()
+  user = archivist_for_box(caller, edit tx, id)
   review = body.read()
   shelving.publish_box(edit tx, id, user, review.reviewed, review.anyway)
   view(edit tx, id)
 }
 
-// Answers a refusal that names a box, with its label just as it's stored. Any other is passed on.
-fn name_box(_: http.Request, refusal: error.Error) -> http.Response {
-  some((sentence, [("label", label)])) = refusal.sentence() else fail refusal
-  message = sentence.replace(`{label}`, label)
-  http.json(refusal.status, json.object().put("error", message).put("code", refusal.code).finish())
+// The same fields as in the usual error reply.
+data Warning is Json { error: Text, code: Text }
+
+// The usual reply, `http.json_errors`, sends only an error's reason. That's also a line for the
+// log, so a label in it would be escaped and logged. Any other refusal is passed on to the usual
+// reply.
+fn send_warning(_: http.Request, refusal: error.Error) -> http.Response {
+  message = shelf.warning_in(refusal) else fail refusal
+  http.json(refusal.status, json.encode(Warning { error: message, code: refusal.code }))
 }

@@ -169,7 +169,8 @@ fn check_earlier_can_grow(boxes: [Box], at: Size) {
 
   for box in boxes[stretch_start(boxes, at)..at] {
     if box.stage is :unprocessed | :claimed(_) and box.spare == 0 {
-      // A reason may be logged, so the label goes in a sentence that's only for the caller.
+      // A reason may be logged, so the label goes beside it, with a sentence that's only for the
+      // caller. `warning_in` puts those two together.
       fail error.with_sentence(
         error.conflict("An earlier box is unfinished.", code: "earlier_unfinished"),
         `Box {label} is unfinished and has no spare number. Set some aside for it, or publish anyway.`,
@@ -177,4 +178,11 @@ fn check_earlier_can_grow(boxes: [Box], at: Size) {
       )
     }
   }
+}
+
+// Returns the message for a refusal from `check_earlier_can_grow`, with the box's label just as
+// it's stored. Returns none for any other refusal.
+pub fn warning_in(refusal: error.Error) -> Text? {
+  some((sentence, [("label", label)])) = refusal.sentence() else return none
+  sentence.replace(`{label}`, label)
 }
