@@ -12,11 +12,19 @@ import ./scene {
 
 with scenarios
 
+// The migrations of the last build that didn't have this column.
+fn steps_before_column(name: Str) -> List<db.Step> {
+  at = Migrations.steps.find_where(
+    step => step.statement().with_placeholders().contains("add column {name} ")
+  ) else panic("a migration adds that column")
+  copy Migrations.steps[..at]
+}
+
 type BeforeCounts {}
-BeforeCounts is Schema { steps = Migrations.steps[..15] }
+BeforeCounts is Schema { steps = steps_before_column("set_aside") }
 
 type BeforeSendingBack {}
-BeforeSendingBack is Schema { steps = Migrations.steps[..16] }
+BeforeSendingBack is Schema { steps = steps_before_column("handed_in_by") }
 
 fn can_start<Build: Schema>() -> Bool {
   var opened = test_db.of_scene()
