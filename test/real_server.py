@@ -68,9 +68,12 @@ def sheet(archivist, series):
     return list(csv.DictReader(io.StringIO(content.decode("utf-8-sig"), newline="")))
 
 
+def version_of(archivist, box):
+    return call(archivist, "GET", f"/boxes/{box}/folders?limit=1")["version"]
+
+
 def publish(archivist, box):
-    version = call(archivist, "GET", f"/boxes/{box}/folders?limit=1")["version"]
-    call(archivist, "POST", f"/boxes/{box}/publish", {"reviewed": version})
+    call(archivist, "POST", f"/boxes/{box}/publish", {"reviewed": version_of(archivist, box)})
 
 
 def counting(first, last):
