@@ -1,24 +1,190 @@
 # Volunteer box processing log
 
-An HTTP service on Postgres for cataloguing donated papers. Volunteers claim boxes and type in
-their folder lists. Folder numbers run on across a series' boxes. When the archivist publishes a
-box its numbers freeze, and a folder that's added to it later gets a number such as 47a. There can
-be several archivists, and "the archivist" means any of them.
+This is an HTTP service for a history society that catalogues donated papers. The papers are kept
+in folders, the folders in boxes, and a run of boxes on the shelf is a *series*. Volunteers claim
+boxes and type in their folder lists, and the folders' numbers run on from one box to the next.
 
-## Running it
+The archivist reviews each box and publishes it. That freezes its numbers so that researchers can
+cite them, and a folder that's added to it later gets a number with a suffix, such as 47a. The
+archivist then downloads the series as a spreadsheet for the printed finding aid. There can be
+several archivists, and "the archivist" means any of them.
+
+## Cataloguing your first box
+
+From the project's folder, build the server and start it on a new, empty development database. It
+sends no mail here, and writes each one to server.log instead.
+
+    stet build
+    export ARCHIVIST_EMAIL=archivist@example.org ARCHIVIST_PASSWORD='choose a long one'
+    export SMTP=log MAIL_FROM=log@example.org
+    DATA=$(mktemp -d) kit/bin/with-database tmp/main > server.log 2>&1
+
+Run the rest in a second shell, in the same folder. It begins by waiting for the server.
+
+    until curl -s 127.0.0.1:8080/healthz; do sleep 1; done
+    api() { curl -s -w '\n' -H "Authorization: Bearer $1" "127.0.0.1:8080$2" "${@:3}"; }
+    field() { sed "s/.*\"$1\":\"\([^\"]*\)\".*/\1/"; }
+    log_in() {
+      curl -s 127.0.0.1:8080/login --json "{\"email\": \"$1\", \"password\": \"$2\"}" | field token
+    }
+
+The archivist adds a series with one box, and invites Ann.
+
+    archivist=$(log_in archivist@example.org 'choose a long one')
+    api "$archivist" /series --json '{"title": "Mill papers"}'
+    api "$archivist" /series/1/boxes --json '{"label": "1"}'
+    api "$archivist" /people --json '{"email": "ann@example.org"}'
+
+Ann accepts by choosing a password, with the code from her mail.
+
+    until grep -q 'Code: ' server.log; do sleep 1; done
+    code=$(sed -n 's/.*Code: \([A-Za-z0-9._-]*\).*/\1/p' server.log)
+    curl -s 127.0.0.1:8080/password --json "{\"code\": \"$code\", \"password\": \"a long one for Ann\"}"
+    ann=$(log_in ann@example.org 'a long one for Ann')
+
+She claims the box, lists its folders and hands it in.
+
+    api "$ann" /boxes/1/claim -X POST
+    api "$ann" /boxes/1/folders --json '{"title": "Deeds", "dates": {"from": "1880", "to": "1891"}}'
+    api "$ann" /boxes/1/folders --json '{"title": "Wills", "notes": "Water damage"}'
+    api "$ann" /boxes/1/submit -X POST
+
+The archivist reads her list, which comes with a *version* that stands for all that's in it. Sending
+that version back publishes just what was read. One more folder then turns up, and goes in front of
+the one whose id is 2.
+
+    version=$(api "$archivist" /boxes/1/folders | field version)
+    api "$archivist" /boxes/1/publish --json "{\"reviewed\": \"$version\"}"
+    api "$archivist" /boxes/1/folders --json '{"title": "Leases", "before": 2}'
+    api "$archivist" /series/1/folders.csv
+
+The last command prints the spreadsheet. The last column would say `provisional` for a box that
+isn't published yet.
+
+```csv
+Box,Folder,Title,Dates,Notes,Numbering
+1,1,Deeds,1880 to 1891,,published
+1,1a,Leases,undated,,published
+1,2,Wills,undated,Water damage,published
+```
+
+## Reviewing a box
+
+A box's `status` goes from `unprocessed` to `claimed`, then to `in_review` when it's handed in, and
+last to `published`. Its *editors* are the archivist and its claimant, who is the one person that has
+claimed it. Handing it in ends the claim.
+
+To publish a box, read its folders and send their `version` as `reviewed`. If the box has changed
+since, the reply is 409 `box_changed` and nothing happens. A version stands for the whole box, so if
+two of its pages have different ones, read it again from the start. Publishing can't be undone.
+
+When a claimed box is handed in, by either editor, its claimant's id is kept as `handed_in_by`. That
+is null until then, and nothing else changes it. If you find a mistake in the box, send it back, even
+if you've already released it. That person then has an ordinary claim on it, and gets no mail. The
+reply is 409 `not_handed_in` if `handed_in_by` is null, `not_active` if that person is disabled, and
+`not_available` if someone else has claimed the box since, in which case release it first.
+
+## Working out of order
+
+Publishing a box leaves the boxes in front of it only the numbers below its own. So first set aside
+as many numbers as each of those might need in all. That's the box's *count*, which starts at 0. The
+numbers that it hasn't used yet are *spare*, and the next box runs on after them. This goes on from
+the example above:
+
+    api "$archivist" /series --json '{"title": "Farm papers"}'
+    api "$archivist" /series/2/boxes --json '{"label": "1", "set_aside": 50}'  # its id is 2
+    api "$archivist" /series/2/boxes --json '{"label": "2"}'                   # its id is 3
+    api "$archivist" /boxes/2/set-aside --json '{"count": 60}'                 # replaces the 50
+    api "$archivist" /boxes/3/folders --json '{"title": "Maps"}'               # becomes 61
+    version=$(api "$archivist" /boxes/3/folders | field version)
+    api "$archivist" /boxes/3/publish --json "{\"reviewed\": \"$version\"}"
+    api "$archivist" /boxes/2/folders --json '{"title": "Rent books"}'         # becomes 1
+    api "$archivist" /boxes/2                                                  # has "spare":59
+
+Publishing or deleting a box gives up its count and its spare numbers, and the unpublished boxes
+after it close up. So publishing in shelf order leaves no gaps, and a generous guess costs only a gap
+in front of a box that was published early.
+
+A box may outgrow its count. A run of unpublished boxes, between published ones or the series' ends,
+is a *stretch*, and its boxes share the numbers there. Folders come first, and then spare numbers in
+shelf order, so the last boxes are left *short* first. A short box keeps its count, and gets its
+spare numbers when there's room. Only when no spare number is left does a folder take a suffix.
+
+- **409 `no_room`** means that raising that count, or adding a box with one above 0, would leave a
+  box in the stretch short, even if it already was. Ask for less, or lower another count first.
+- **409 `earlier_unfinished`** is a warning when you publish. It names the first earlier box in the
+  stretch that's unprocessed or claimed and has no spare number, even if it has just filled its
+  count. Set some aside for it and read your box again, hand it in if it's finished, or send
+  `"anyway": true` beside `reviewed`, which skips this check and no other.
+
+## Routes
+
+Bodies are JSON, and `?` marks a field that may be left out. `before` is the id of the box or folder
+to go in front of, and without it the place is the end. `dates` is `{from, to}`, and each end is like
+`"1914"`, `"1914-08"` or `"1914-08-04"`. A write to a series that's sent again within a day, with the
+same `Idempotency-Key` header, is done only once. NOTES.md has the finer rules.
+
+| Route | Who | What it does |
+|-|-|-|
+| `GET /healthz` | Anyone | Answers 200 and `ok` while the server is up |
+| `POST /login` `{email, password}` | Anyone | Returns a bearer `token` |
+| `POST /forgot-password` `{email}` | Anyone | Mails a code that lasts an hour |
+| `POST /password` `{code, password}` | Anyone | Sets a password with a mailed code |
+| `POST /logout` | Signed in | Ends the session |
+| `GET /people`, `POST /people` `{email}` | Archivist | Lists people, or mails an invitation that lasts a week |
+| `POST /people/:id/disable`, `…/enable` | Archivist | Shuts a volunteer or another archivist out, or lets them back in |
+| `POST /people/:id/promote` | Archivist | Makes a volunteer an archivist, from their next request. They needn't sign in again |
+| `GET /series` | Signed in | Lists series, 100 at a time. Pass a reply's `next` as `?after=` |
+| `POST /series` `{title}` | Archivist | Adds a series |
+| `GET /series/:id/folders.csv` | Archivist | Returns every folder of the series as a spreadsheet |
+| `GET /series/:id/boxes`, `GET /boxes/:id` | Signed in | Shows a series' boxes, or one box |
+| `POST /series/:id/boxes` `{label, before?, set_aside?}` | Archivist | Adds a box, with `set_aside` as its count |
+| `POST /boxes/:id/set-aside` `{count}` | Archivist | Sets an unpublished box's count |
+| `POST /boxes/:id/move` `{before?}` | Archivist | Moves an unpublished box |
+| `DELETE /boxes/:id` | Archivist | Deletes an empty box |
+| `POST /boxes/:id/claim` | Signed in | Claims an unprocessed box |
+| `POST /boxes/:id/release` | Editor | Makes an unpublished box unprocessed again, and keeps its folders |
+| `POST /boxes/:id/submit` | Editor | Hands an unpublished box in for review |
+| `POST /boxes/:id/send-back` | Archivist | Gives an unpublished box back to the person in `handed_in_by` |
+| `POST /boxes/:id/publish` `{reviewed, anyway?}` | Archivist | Freezes its numbers for good, sets its count to 0, and ends any claim |
+| `GET /boxes/:id/folders` | Signed in | Lists folders in shelf order, 500 at a time, with the box's `version`. Pass a reply's `next` as `?after=` |
+| `POST /boxes/:id/folders` `{title, dates?, notes?, before?}` | Editor | Adds a folder |
+| `PUT /folders/:id` `{title, dates?, notes?}` | Editor | Replaces its *description*, which is those three fields |
+| `POST /folders/:id/move` `{box_id, before?}` | Editor of both | Moves a folder from an unpublished box, within its series |
+| `DELETE /folders/:id` | Editor | Deletes a folder from an unpublished box |
+
+Every reply that shows a box has its `status`, `claimant`, `handed_in_by`, `set_aside`, `spare` and
+`folder_count`. Its `first_number` and `last_number` are text, or null if it's empty.
+
+A 201 for an invitation doesn't mean that its mail was delivered. The mail is sent afterward, and if
+the relay refuses it, only the server's log says so.
+
+To hand over as archivist, promote your successor, who then disables you. If two archivists disable
+each other at once, one of them gets 401, and both replies can take a second.
+
+## Limits
+
+| What | At most | Past that |
+|-|-|-|
+| A series | 1,000 boxes and 10,000 folders, however many spare numbers it has | 409 `series_full` |
+| A series' title | 500 characters | 400 |
+| A box's label | 40 characters | 400 |
+| A box's count | 1,000 | 400 |
+| A folder's title | 1,000 bytes of UTF-8, in which `é` takes two | 400 |
+| A folder's notes | 4,000 bytes of UTF-8 | 400 |
+| A request's body | 64 KiB | 413 |
+
+A label that's the same as another in its series gets 409 `label_taken`. Two labels are the same if
+they match once invisible characters (Unicode's *default ignorable* ones) are left out, white space
+is dropped at the ends and counted as one space elsewhere, and the two spellings of an accented
+letter are taken as one. Nothing else makes them the same. Case and accents count, and so do
+look-alike letters from different alphabets, so a series can have both a Latin and a Cyrillic `A 1`.
+A label or a title with nothing but white space and invisible characters gets 400.
+
+## Running it for real
 
 Build it with `stet release`, which writes the program to out/. It needs Postgres 14 or later, and
-makes its own tables. Several copies of one build may share a database.
-
-**Stop every old copy before you upgrade.** One that's already running carries on, and breaks the
-rules that it doesn't know. The new build upgrades any older database as it starts. From then on, a
-build from before counts, or before `handed_in_by`, exits with an error and leaves the data alone.
-The last build from before the rule for look-alike labels can still start, and going back to it lets
-such labels in.
-
-Changes to a series take turns. One that renumbers 10,000 folders takes about two seconds, and one
-that has waited 30 seconds for its turn gets a 503 and changes nothing. Each page of a box's folders
-hashes the whole box, which adds about 0.1 s for the largest.
+makes its own tables. Several copies of one build may share a database. Point a monitor at `/healthz`.
 
 | Setting | Meaning |
 |-|-|
@@ -29,118 +195,16 @@ hashes the whole box, which adds about 0.1 s for the largest.
 | `MAIL_FROM` | The sender's address |
 | `HOST`, `PORT`, `HOSTS` | Where it listens (127.0.0.1:8080), and the host names that it answers to |
 
-To try it on a development database, build it with `stet build`, and then:
+**Stop every old copy before you upgrade.** One that's already running carries on, and breaks the
+rules that it doesn't know. The new build upgrades any older database as it starts. From then on, a
+build from before counts, or before `handed_in_by`, exits with an error and leaves the data alone.
+The last build from before the rule for look-alike labels can still start. Going back to it lets
+such labels in, and titles that look blank too.
 
-    export ARCHIVIST_EMAIL=archivist@example.org ARCHIVIST_PASSWORD='choose a long one'
-    SMTP=log MAIL_FROM=log@example.org kit/bin/with-database tmp/main
-
-In another shell:
-
-    token=$(curl -s 127.0.0.1:8080/login \
-      --json '{"email": "archivist@example.org", "password": "choose a long one"}' |
-      sed 's/.*"token":"\([^"]*\)".*/\1/')
-    api() { curl -s -w '\n' -H "Authorization: Bearer $token" "127.0.0.1:8080$@"; }
-
-    api /people --json '{"email": "ann@example.org"}'
-    api /series --json '{"title": "Mill papers"}'
-    api /series/1/boxes --json '{"label": "1"}'
-    api /boxes/1/folders --json '{"title": "Deeds", "dates": {"from": "1880", "to": "1891-06"}}'
-    api /boxes/1/folders --json '{"title": "Wills", "notes": "Water damage"}'
-    version=$(api /boxes/1/folders | sed 's/.*"version":"\([^"]*\)".*/\1/')
-    api /boxes/1/publish --json "{\"reviewed\": \"$version\"}"
-    api /boxes/1/folders --json '{"title": "Leases", "before": 2}'    # becomes 1a
-    api /series/1/folders.csv
-
-## Working out of order
-
-Publishing a box leaves the boxes in front of it only the numbers below its own. So first set aside
-as many as each of those might need in all. To go on from the example above:
-
-    api /series --json '{"title": "Farm papers"}'
-    api /series/2/boxes --json '{"label": "1", "set_aside": 50}'    # its id is 2
-    api /series/2/boxes --json '{"label": "2"}'                     # its id is 3
-    api /boxes/2/set-aside --json '{"count": 60}'                   # replaces the 50
-    api /boxes/3/folders --json '{"title": "Maps"}'                 # becomes 61
-    version=$(api /boxes/3/folders | sed 's/.*"version":"\([^"]*\)".*/\1/')
-    api /boxes/3/publish --json "{\"reviewed\": \"$version\"}"
-    api /boxes/2/folders --json '{"title": "Rent books"}'           # becomes 1
-    api /boxes/2                                                    # has "spare":59
-
-The numbers that a box hasn't used yet are *spare*, and the next box runs on after them. Publishing
-a box gives them up, and the unpublished boxes after it close up. So publishing in shelf order
-leaves no gaps, and a generous guess costs only a gap in front of a box that was published early.
-
-A box may outgrow its count. The unpublished boxes between two published ones are a *stretch*, and
-share the numbers there. Folders come first, and then spare numbers in shelf order, so the last
-boxes are left *short* first. Only when no spare number is left does a folder take a suffix.
-
-- **409 `no_room`:** raising that count, or adding a box with one, would leave a box in the stretch
-  short. Ask for less, or lower another count first.
-- **409 `earlier_unfinished`:** an earlier box in the stretch is unprocessed or claimed, and has no
-  spare number. Set some aside for it and read your box again, hand it in if it's finished, or send
-  `"anyway": true` beside `reviewed`.
-
-## Routes
-
-Bodies are JSON, and `?` marks a field that may be left out. `before` is the id of the box or folder
-to go in front of, and without it the place is the end. A write to a series that's sent again within
-a day, with the same `Idempotency-Key` header, is done only once.
-
-| Route | Who | What |
-|-|-|-|
-| `POST /login` `{email, password}` | Anyone | Returns a bearer `token` |
-| `POST /forgot-password` `{email}` | Anyone | Mails a code that lasts an hour |
-| `POST /password` `{code, password}` | Anyone | Sets a password with a mailed code |
-| `POST /logout` | Signed in | |
-| `GET /people`, `POST /people` `{email}` | Archivist | Lists people, or mails an invitation that lasts a week |
-| `POST /people/:id/disable`, `…/enable` | Archivist | Shuts a volunteer or another archivist out, or lets them back in |
-| `POST /people/:id/promote` | Archivist | Makes a volunteer an archivist, from their next request. They needn't sign in again |
-| `GET /series` | Signed in | 100 at a time. Pass a reply's `next` as `?after=` |
-| `POST /series` `{title}` | Archivist | |
-| `GET /series/:id/folders.csv` | Archivist | The spreadsheet for the finding aid |
-| `GET /series/:id/boxes`, `GET /boxes/:id` | Signed in | `status` is `unprocessed`, `claimed`, `in_review` or `published` |
-| `POST /series/:id/boxes` `{label, before?, set_aside?}` | Archivist | `set_aside` is its count, and is 0 if left out |
-| `POST /boxes/:id/set-aside` `{count}` | Archivist | How many numbers an unpublished box should have in all, from 0 to 1,000 |
-| `POST /boxes/:id/move` `{before?}` | Archivist | Only an unpublished box |
-| `DELETE /boxes/:id` | Archivist | Only an empty box |
-| `POST /boxes/:id/claim` | Signed in | Only an unprocessed box |
-| `POST /boxes/:id/release` | Editor | Makes it unprocessed again, and keeps its folders |
-| `POST /boxes/:id/submit` | Editor | Hands it in for review, which ends the claim |
-| `POST /boxes/:id/send-back` | Archivist | Makes an unpublished box claimed by the person in `handed_in_by`, unless they're disabled. If someone else has claimed it, release it first |
-| `POST /boxes/:id/publish` `{reviewed, anyway?}` | Archivist | Freezes its numbers for good, sets its count to 0, and ends any claim |
-| `GET /boxes/:id/folders` | Signed in | 500 at a time, in shelf order. Pass a reply's `next` as `?after=`. Each page has the whole box's `version` |
-| `POST /boxes/:id/folders` `{title, dates?, notes?, before?}` | Editor | |
-| `PUT /folders/:id` `{title, dates?, notes?}` | Editor | Replaces the description |
-| `POST /folders/:id/move` `{box_id, before?}` | Editor of both | Only from an unpublished box, within its series |
-| `DELETE /folders/:id` | Editor | Only from an unpublished box |
-
-Every reply that shows a box has its `set_aside`, its `spare` and its `folder_count`, and its
-`first_number` and `last_number`, which are text, or null if it's empty. It also has `handed_in_by`,
-which is the id of whoever had claimed it when it was last handed in with a claimant, or else null.
-
-A box's editors are its claimant and the archivist. `dates` is `{from, to}`, and each end is like
-`"1914"`, `"1914-08"` or `"1914-08-04"`. NOTES.md has the limits and the finer rules.
-
-A label that's the same as another in its series gets 409 `label_taken`. Two labels are the same if
-they match once invisible characters (Unicode's *default ignorable* ones) are left out, white space
-is dropped at the ends and counted as one space elsewhere, and the two spellings of an accented
-letter are taken as one. Nothing else makes them the same. Case and accents count, and so do
-look-alike letters from different alphabets, so a series can have both a Latin and a Cyrillic `A 1`.
-A label or a title with nothing but white space and invisible characters gets 400.
-
-To publish a box, read its folders and send their `version` as `reviewed`. If the box has changed
-since, the reply is 409 `box_changed` and nothing happens. A version stands for the whole box, so if
-two of its pages have different ones, read it again from the start.
-
-If you find a mistake in a box that was handed in, send it back, even if you've already released it.
-It's then an ordinary claim. The reply is 409 `not_handed_in` if `handed_in_by` is null, `not_active`
-if that person is disabled, and `not_available` if someone else has claimed the box since.
-
-A 201 for an invitation doesn't mean that its mail was delivered. The mail is sent afterward, and if
-the relay refuses it, only the server's log says so.
-
-To hand over, promote your successor, who then disables you. If two archivists disable each other at
-once, one of them gets 401, and both replies can take a second.
+Changes to a series take turns. One that renumbers 10,000 folders takes about two seconds, and one
+that has waited 30 seconds for its turn gets a 503 and changes nothing. Each page of a box's folders
+hashes the whole box, which adds about 0.1 s for the largest. If you load a large series by SQL, run
+`analyze` afterward, or its first changes can be slow.
 
 ## What's proved, and what's only tested
 
