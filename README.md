@@ -208,102 +208,77 @@ hashes the whole box, which adds about 0.1 s for the largest. If you load a larg
 
 ## What's proved, and what's only tested
 
-**Proved of every change to a series,** as it's worked out in memory (src/shelf.stet):
+### The spec's promises
 
-- A published box stays published under its label, and each of its folders stays in it with the
-  same number. Their descriptions aren't frozen.
-- Folder numbers strictly increase along the shelf, so none is repeated. No two of the series' boxes
-  share an id, and nor do two of its folders.
-- A box is never added with the same label as another in the series, and no label changes. The rule
-  for which labels are the same is only tested.
-- A folder that's added or moved to a published box gets a suffixed number.
-- Numbers run on across the whole series. Each unpublished folder has the next whole number after
-  the folder or the spare number before it, and takes a suffix only if a published number leaves no
-  room for that. So until a box is published, they count 1, 2, 3, and skip only spare numbers.
-- An unpublished box has the spare numbers that its count asks for. If they don't all fit, it has
-  those that are left once each later folder in its stretch has a whole number.
-- No unpublished folder has a suffix if a box in its stretch has a spare number, or if the stretch
-  has room for all its counts and folders.
-- Starting from an empty series, if no box is moved and no unpublished one ever has more folders
-  than its count, no unpublished folder gets a suffix, in whatever order they're filled and published.
-- Only the archivist changes a count, by setting it, or by publishing or deleting its box. A count
-  is raised, or a box is added with one, only if that leaves no box in the stretch short.
-- Publishing changes no number in that box or an earlier one. It renumbers later boxes only if it
-  had spare numbers. Without `anyway`, it's refused if an earlier box in the stretch is unprocessed
-  or claimed and has no spare number.
-- A box or a folder goes just where it was sent. The others stay where they were, in order.
-- Apart from sending back, a claim is made only on an unprocessed box, and only for the person who
-  asks. It ends only when that box is released, handed in, published or deleted. A volunteer can't
-  end someone else's, and not even the archivist can pass one straight to another person.
-- A new box's `handed_in_by` is null. Handing in a claimed box sets it to the claimant, and nothing
-  else changes it.
-- Only the archivist sends a box back. It goes to the person in `handed_in_by`, and only if nobody
-  else has claimed it and that person wasn't found to be disabled. No other box changes, and nor do
-  its own folders, numbers or count.
-- A volunteer can't publish a box. Nor can they add, delete or reorder the folders of a box that
-  they haven't claimed, or get permission to change their descriptions.
-- Publishing changes nothing unless the reviewed version matches the one that was found for the box.
-- A change is accepted whenever the routes' table and NOTES.md allow it, and any new id is
-  unused. One that's refused changes nothing.
+These are proved of every change to a series, as it's worked out in memory (src/shelf.stet).
 
-Some of this assumes that nobody has edited the tables by hand. Numbers that were typed in there
-needn't follow the rules for running on, suffixes and spare numbers. And if a published box was left
-empty that way, it isn't proved that a count which fits is accepted.
+- **A published number never changes.** The box stays published under its label, and each folder
+  stays in it with the same number. Descriptions aren't frozen.
+- **A folder that's added or moved to a published box gets a suffixed number.**
+- **Numbers strictly increase along the shelf,** so none is repeated.
+- **Numbers run on from box to box.** An unpublished folder has the next whole number after the
+  folder or spare number before it, and takes a suffix only if a published number leaves no room.
+- **A box has one claimant at most.** Apart from sending back, only an unprocessed box is claimed,
+  and only for the person who asks. A claim ends only when its claimant or the archivist releases,
+  hands in, publishes or deletes the box, and never passes straight to another person.
+- **Only a box's editors** add, delete or reorder its folders, or get permission to describe them.
 
-**Proved of the rows** that are loaded and saved (src/shelf_rows.stet):
+### Also proved
 
-- Turning rows into boxes, or boxes into rows, loses nothing and invents nothing. Rows that were
-  saved load as the same boxes, in whatever order they come back.
-- No change deletes, moves or renumbers a published folder, or hands a claimed box straight to
-  another claimant. None lets a volunteer end another's claim, or put a folder into or take one out
-  of a box that isn't theirs. None gives a box to anyone but the caller, unless that's the archivist
-  and it goes to the person in its `handed_in_by`.
+- **Changes.** One is accepted whenever this page and NOTES.md allow it and any new id is unused, and
+  one that's refused changes nothing. A box or a folder goes just where it was sent, and the others
+  keep their order. Within a series no two boxes share an id, and nor do two folders. No label
+  changes, and none is added that's the same as another.
+- **Counts.** Only the archivist changes one. Raising it, or adding a box with one, leaves no box in
+  the stretch short. Spare numbers are shared out as described above. No unpublished folder has a
+  suffix if its stretch has a spare number, or has room for all its counts and folders. Nor does one
+  ever get a suffix in a series that began empty, if no box is moved or outgrows its count.
+- **Publishing.** Only the archivist publishes, and only with the version that's read for that box
+  after the call that locks its series. Without `anyway`, an earlier unfinished box with no spare
+  number in the stretch stops it. It renumbers only later boxes, and only if it had spare numbers.
+- **Sending back.** Only handing in a claimed box sets `handed_in_by`, and sets it to the claimant.
+  Only the archivist sends a box back, only to that person, and only if nobody else has claimed it
+  and they weren't found to be disabled. Nothing else changes.
+- **Rows** (src/shelf_rows.stet). Turning boxes into rows and back loses and invents nothing, in
+  whatever order the rows load. The promises about published folders, about who gets or loses a
+  claim, and about whose boxes gain or lose a folder are proved again of the rows.
+- **Routes** (src/main.stet). A series is changed only as the caller whom `accounts.user_of` names in
+  that transaction. A description is saved only after the same transaction has added that folder or
+  got permission for it. Nothing else writes boxes, folders or descriptions, as long as
+  src/access.stet gives out no other way. Only an archivist disables an account, and never their own.
 
-**Proved of every route** (src/main.stet):
+### Where the proofs stop
 
-- A series is changed only as the caller, as `accounts.user_of` names them in that transaction.
-- A description is saved only after the caller has added that folder, or passed the check for
-  changing it, in the same transaction.
-- Those are the only ways to write boxes, folders or descriptions, as long as src/access.stet gives
-  out no other. The compiler checks that nothing else uses the ones that it has.
-- A box is published only after the call that locks its series, and then against a version of that
-  same box, which is read after that call (src/shelving.stet).
-- An account is disabled only by an archivist other than its owner.
+They're about calls that return, so they don't rule out a panic, which fails that request and rolls
+it back. They don't see what a SQL statement does, and they take the libraries on trust. Numbers that
+were typed into the tables by hand needn't follow the rules for running on, suffixes and spare
+numbers. If a published box was left empty by hand, it isn't proved that a count which fits is accepted.
 
-**Where the proofs stop.** They're about calls that return, so they don't rule out a panic, which
-fails that request and rolls it back. They don't see what a SQL statement does, and they take the
-libraries on trust. So these are only tested:
+So these are only tested:
 
-- That a route makes the change that it's named for and no other, in the right series, and with
-  just what it was sent: the ids, label, count, description, `reviewed` and `anyway`.
-- That lists and the spreadsheet show what's stored. For this and the routes, generated sequences
-  of requests are compared with a plain model of the spec.
-- That a version changes just when its box's list does, that a page has the version of its own
-  folders, and that a change which arrives as the box is published isn't frozen with it, a change
-  of count included.
-- A box's `folder_count`, `first_number` and `last_number`, which code a refusal has, and which box
-  the warning names. That the warning gives its label as the box shows it, and keeps it out of the log.
-- Finding who's disabled when a box is sent back, and that sending back changes no version and
-  sends no mail.
-- Which labels are the same, and which labels and titles are blank. Every character is tried against
-  Unicode's lists of invisible ones and white space, and generated spellings are sent to the routes.
-- That a box's pages have each of its folders once, whatever changes between them.
-- Loading a series' rows, saving just what the change left, and the lock that makes simultaneous
-  changes take turns. The gate tries each race in about 200 orders, and generated mixes of three
-  changes at once.
-- That a retried request is done once. The gate tries about half of the possible faults.
-- Telling who the caller is and whether they're the archivist, and which routes each may call.
-- Promoting, enabling, and that a disabled person is shut out. That an archivist remains when two
-  disable each other at once rests on the library, which saves no change whose caller has been
-  disabled. That race is also run on two real servers.
-- Sign-in, invitations and password recovery, and that only the archivist can find out whether an
-  address has been invited. The time that a reply takes isn't compared.
-- That an older database is upgraded, and that an older build then can't start on it. The tests run
-  that build's migrations, and not its program.
-- Dates, and which of the suffixed numbers that fit a place is chosen.
+- **Requests and replies.** A route makes just the change that it's named for, in the right series,
+  with just what it was sent. Lists and the spreadsheet show what's stored. Generated requests are
+  compared with a plain model of the spec for both. Paging, a box's `folder_count` and first and last
+  numbers, and each refusal's code are tested too. So are which box the warning names, and that it
+  gives the label exactly and keeps it out of the log.
+- **Text and numbers.** The tests cover which labels are the same, which labels and titles are blank,
+  the limits on their size, dates, and which of the suffixes that fit a place is chosen.
+- **Versions.** A version changes just when its box's list does, and a page has the version of its own
+  folders. A change that arrives as a box is published, even to a count, isn't frozen with it.
+- **Saving.** A series' rows are loaded, just what the change left is saved, and the lock makes
+  changes take turns. Each race is tried in about 200 orders. A retried request is done once, which
+  is tried with about half of the possible faults.
+- **People.** The tests cover who the caller is, their role and which routes they may call, as well as
+  sign-in, invitations, recovery, promoting, enabling and shutting out. They also cover finding who's
+  disabled when a box is sent back, and that sending back changes no version and sends no mail. Only
+  the archivist can tell whether an address was invited, though reply times aren't compared. That an
+  archivist remains when two disable each other rests on the library, and is run on two real servers.
+- **Upgrades.** An older database is upgraded, and a build that lacks a migration then can't start on
+  it. The tests run that build's migrations, and not its program.
 
-**Checked at run time.** Each time a series is loaded for a change, its numbers have to be in order,
-its ids distinct and each folder in one of its boxes. A new box's or folder's id has to be unused
-in that series. Otherwise the request gets a 500. The database also refuses an id that another
-series has, a repeated number, any change to a published folder's number or box, more spare numbers
-than a box's count, and a count on a published box.
+### Checked at run time
+
+When a series is loaded for a change, its numbers have to be in order, its ids distinct and each
+folder in one of its boxes. A new id has to be unused in that series. Otherwise the request gets a
+500. The database also refuses an id that another series has, a repeated number, any change to a
+published folder's number or box, more spare numbers than a box's count, and a count on a published box.
