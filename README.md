@@ -112,10 +112,10 @@ spare numbers when there's room. Only when no spare number is left does a folder
 
 - **409 `no_room`** means that raising that count, or adding a box with one above 0, would leave a
   box in the stretch short, even if it already was. Ask for less, or lower another count first.
-- **409 `earlier_unfinished`** is a warning when you publish. It names the first earlier box in the
-  stretch that's unprocessed or claimed and has no spare number, even if it has just filled its
-  count. Set some aside for it and read your box again, hand it in if it's finished, or send
-  `"anyway": true` beside `reviewed`, which skips this check and no other.
+- **409 `earlier_unfinished`** is a warning when you publish. It gives the label of the first earlier
+  box in the stretch that's unprocessed or claimed and has no spare number, even if it has just
+  filled its count. Set some aside for it and read your box again, hand it in if it's finished, or
+  send `"anyway": true` beside `reviewed`, which skips this check and no other.
 
 ## Routes
 
@@ -140,7 +140,7 @@ same `Idempotency-Key` header, is done only once. NOTES.md has the finer rules.
 | `GET /series/:id/boxes`, `GET /boxes/:id` | Signed in | Shows a series' boxes, or one box |
 | `POST /series/:id/boxes` `{label, before?, set_aside?}` | Archivist | Adds a box, with `set_aside` as its count |
 | `POST /boxes/:id/set-aside` `{count}` | Archivist | Sets an unpublished box's count |
-| `POST /boxes/:id/move` `{before?}` | Archivist | Moves an unpublished box |
+| `POST /boxes/:id/move` `{before?}` | Archivist | Moves an unpublished box, along with its count |
 | `DELETE /boxes/:id` | Archivist | Deletes an empty box |
 | `POST /boxes/:id/claim` | Signed in | Claims an unprocessed box |
 | `POST /boxes/:id/release` | Editor | Makes an unpublished box unprocessed again, and keeps its folders |
@@ -157,7 +157,8 @@ Every reply that shows a box has its `status`, `claimant`, `handed_in_by`, `set_
 `folder_count`. Its `first_number` and `last_number` are text, or null if it's empty.
 
 A 201 for an invitation doesn't mean that its mail was delivered. The mail is sent afterward, and if
-the relay refuses it, only the server's log says so.
+the relay refuses it, only the server's log says so. Only the archivist can find out whether an
+address has been invited.
 
 To hand over as archivist, promote your successor, who then disables you. If two archivists disable
 each other at once, one of them gets 401, and both replies can take a second.
