@@ -226,17 +226,21 @@ These are proved of every change to a series, as it's worked out in memory (src/
 
 ### Also proved
 
+The first four of these are also about the change in memory.
+
 - **Changes.** One is accepted whenever this page and NOTES.md allow it and any new id is unused, and
   one that's refused changes nothing. A box or a folder goes just where it was sent, and the others
   keep their order. Within a series no two boxes share an id, and nor do two folders. No label
   changes, and none is added that's the same as another.
-- **Counts.** Only the archivist changes one. Raising it, or adding a box with one, leaves no box in
-  the stretch short. Spare numbers are shared out as described above. No unpublished folder has a
-  suffix if its stretch has a spare number, or has room for all its counts and folders. Nor does one
-  ever get a suffix in a series that began empty, if no box is moved or outgrows its count.
-- **Publishing.** Only the archivist publishes, and only with the version that's read for that box
-  after the call that locks its series. Without `anyway`, an earlier unfinished box with no spare
-  number in the stretch stops it. It renumbers only later boxes, and only if it had spare numbers.
+- **Counts.** Only the archivist changes one, by setting it or by publishing or deleting its box.
+  Raising it, or adding a box with one, leaves no box in the stretch short. Spare numbers are shared
+  out as described above. No unpublished folder has a suffix if its stretch has a spare number, or
+  has room for all its counts and folders. Nor does one ever get a suffix in a series that began
+  empty, if no box is moved and no unpublished one outgrows its count.
+- **Publishing.** Only the archivist publishes. That changes nothing unless `reviewed` matches the
+  version that's read for that box after the call that locks its series (src/shelving.stet). Without
+  `anyway`, it's refused if an earlier box in the stretch is unprocessed or claimed and has no spare
+  number. It renumbers only later boxes, and only if this one had spare numbers.
 - **Sending back.** Only handing in a claimed box sets `handed_in_by`, and sets it to the claimant.
   Only the archivist sends a box back, only to that person, and only if nobody else has claimed it
   and they weren't found to be disabled. Nothing else changes.
